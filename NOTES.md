@@ -1,0 +1,16 @@
+# Notes
+
+## Open questions about the spec
+- **What is a tolerance?** The spec gives no formula. Here it's a fixed amount plus parts per million of the true distance, as on a scanner's data sheet.
+- **What is a sudden jump?** The caller says, in the same form. It's measured at the farther of two cells that share an edge.
+- **How is an excavation marked?** By rectangles of cells, which are known before the first row. Other shapes take several.
+- **What counts as a point between a ledge and the wall?** Any rounding moves a point a little. Here the middle half of the gap stays empty, even if that takes a finer step than the tolerance asks for.
+
+## Rules that must always hold
+1. Every distance comes back within the tolerance for its true range.
+2. Inside an excavation area, every distance comes back within the tighter of the two tolerances.
+3. A cell with no return comes back with no return, and no other cell does.
+4. No point appears in the air between a ledge and the wall behind it.
+5. No distance is predicted from the other side of a marked jump.
+6. A damaged or unfinished file is refused, and never read as a different cave.
+7. Coding a sweep row by row takes no more memory for a tall sweep than for a short one.
