@@ -17,3 +17,35 @@ pub fn Allowance.at(self, distance: u32) -> Int {
 
   Int(@fixed) + Int(distance) * Int(@ppm) / million
 }
+
+// A rectangle of cells. Rows and columns count from 0.
+pub data Area { first_row: u32, first_column: u32, rows: u32, columns: u32 }
+
+pub fn Area.has_row(self, row: Size) -> Bool { @first_row <= row < Int(@first_row) + @rows }
+
+// The column after its last.
+pub fn Area.end_column(self) -> Size { Int(@first_column) + @columns }
+
+// The format's limit, which keeps a forged header from filling the decoder's memory. A full turn
+// of this many columns has a cell every 0.6 mm at 100 m, which is far finer than a laser's spot.
+pub const max_columns = 1 << 20
+
+pub type Columns = Int where 1 <= it <= max_columns
+
+pub data Settings {
+  // How many cells each row has.
+  columns: Columns,
+  // How far a restored distance may be from the true one.
+  tolerance: Allowance,
+  // Neighbors are on different surfaces if they differ by more than this, at the farther of them.
+  jump: Allowance,
+  // Where `excavation_tolerance` has to be met as well. They may overlap.
+  excavations: List<Area> = [],
+  // The default is to lose nothing.
+  excavation_tolerance: Allowance = Allowance {},
+}
+
+// Returns the index of the first excavation that reaches past the last column.
+pub fn Settings.find_stray_excavation(self) -> Int? {
+  @excavations.find_where(area => area.end_column() > @columns)
+}
