@@ -1,0 +1,36 @@
+// Separates surfaces, by marking each edge between two cells where the distance jumps.
+
+import ./settings { Allowance, million, no_return }
+
+// What a cell holds. A jump is marked on the later of its two cells, so it's either on the edge to
+// the left or on the edge above. An edge beside a missing return is never a jump.
+pub type Cell = missing | continuous | jump_left | jump_above | jump_both
+
+pub inline fn Cell.has_jump_left(self) -> Bool { (self == :jump_left) | (self == :jump_both) }
+
+pub inline fn Cell.has_jump_above(self) -> Bool { (self == :jump_above) | (self == :jump_both) }
+
+// This multiplies where `Allowance.at` divides, and has no branches, so that it can be vectorized.
+inline fn is_jump(a: u32, b: u32, jump: Allowance) -> Bool {
+  near = min(a, b)
+  far = max(a, b)
+  excess = max(far - near, jump.fixed) - jump.fixed
+  (near != no_return) & (u64(excess) * million > u64(far) * u64(jump.ppm))
+}
+
+inline fn classify(here: u32, left: u32, above: u32, jump: Allowance) -> Cell {
+  jumps_left = is_jump(here, left, jump)
+  jumps_above = is_jump(here, above, jump)
+  if_jump_left: Cell = if jumps_above { :jump_both } else { :jump_left }
+  otherwise: Cell = if jumps_above { :jump_above } else { :continuous }
+  returned = if jumps_left { if_jump_left } else { otherwise }
+  if here == no_return { :missing } else { returned }
+}
+
+// Takes true distances. Above the first row, nothing has returned.
+pub simd fn mark_jumps(above: [u32], row: [u32], jump: Allowance, edit cells: [Cell]) {
+  require row.size > 0, above.size == row.size, cells.size == row.size
+
+  cells[0] = classify(row[0], no_return, above[0], jump)
+  for x in 1..row.size { cells[x] = classify(row[x], row[x - 1], above[x], jump) }
+}
