@@ -1,0 +1,157 @@
+// Packs symbols into close to the fewest bits that their odds allow, by rANS (range asymmetric
+// numeral systems). Two 32-bit states take turns, so that the processor can work on both at once.
+//
+// The writer goes through the symbols from last to first. It writes 16-bit words and then the two
+// states, and the reader takes them from the end.
+
+const slot_bits = 15
+const slots = 1 << slot_bits
+const lowest_state: u32 = 1 << 16
+const states_size = 8
+
+// Each symbol moves the odds 1/64 of the way toward itself.
+const learning_shift = 6
+
+pub type Symbol = Int where 0 <= it < 16
+
+// How many plain bits can be written at once.
+pub type BitCount = Int where 0 <= it <= slot_bits
+
+// The slots that belong to a symbol. The more it has, the fewer bits it takes.
+data Span { start: u16, size: u16 }
+
+// The odds of 16 symbols, as the first slot of each. They fill one vector, and each symbol always
+// keeps at least one slot.
+pub type Model { starts: [i16; 16] }
+
+// Each symbol begins about three quarters as likely as the one before.
+pub fn Model.new() -> Model {
+  var starts = [i16(0); 16]
+  for k in 1..16 {
+    starts[k] = starts[k - 1] + i16((slots - Int(starts[k - 1])) / 4)
+  }
+
+  Model { starts }
+}
+
+// For each symbol, the starts that give it all the slots that the others can spare.
+const certain: [[i16; 16]; 16] = certain_starts()
+
+fn certain_starts() -> [[i16; 16]; 16] {
+  var starts = [[i16(0); 16]; 16]
+  for symbol in 0..16 {
+    for k in 0..16 {
+      starts[symbol][k] = i16(if k <= symbol { k } else { slots - 16 + k })
+    }
+  }
+
+  starts
+}
+
+inline fn Model.span_of(self, symbol: Symbol) -> Span {
+  // The last span ends where the first begins, if slots are counted around a circle.
+  start = u16.wrap(@starts[symbol])
+  end = u16.wrap(@starts[(symbol + 1) % 16])
+  Span { start, size: (end -% start) % slots }
+}
+
+inline fn Model.symbol_at(self, slot: i16) -> Symbol {
+  // The first start is 0, so it's never later than the slot.
+  var later = u32(1) << 16
+  for k in 0..16 {
+    later |= if @starts[k] > slot { u32(1) << k } else { 0 }
+  }
+
+  later.trailing_zeros() - 1
+}
+
+inline fn Model.learn(edit self, symbol: Symbol) {
+  target = certain[symbol]
+  var starts = @starts
+  for k in 0..16 {
+    starts[k] = starts[k] +% ((target[k] -% starts[k]) >> learning_shift)
+  }
+
+  @starts = starts
+}
+
+pub type Writer { spans: List<Span> = [] }
+
+pub fn Writer.new() -> Writer { Writer {} }
+
+pub inline fn Writer.put(edit self, edit model: Model, symbol: Symbol) {
+  @spans.push(model.span_of(symbol))
+  model.learn(symbol)
+}
+
+// Writes the low bits of a number, for when their odds are even.
+pub inline fn Writer.put_bits(edit self, number: Size, count: BitCount) {
+  size = slots >> count
+  @spans.push(Span { start: u16((number & ((1 << count) - 1)) * size), size: u16(size) })
+}
+
+// Returns the bytes of all that was put since the last call.
+pub fn Writer.flush(edit self) -> List<u8> {
+  var bytes = List.filled(max_size(@spans.size), u8(0)), size = 0
+  var first = lowest_state, second = lowest_state
+  for span in reverse @spans {
+    // The word is always stored, and only kept if the state would overflow. That saves a branch
+    // which can't be predicted.
+    spills = Int((second >> (32 - slot_bits)) >= span.size)
+    bytes.store_le16(size, u16.wrap(second))
+    size += 2 * spills
+    state = second >> (16 * spills)
+    second = first
+    first = (state / span.size) * slots + state % span.size + span.start
+  }
+
+  bytes.store_le32(size, first)
+  bytes.store_le32(size + 4, second)
+  bytes.truncate(size + states_size)
+  @spans.clear()
+  bytes
+}
+
+// The most bytes that this many calls of `put` and `put_bits` can take.
+pub fn max_size(symbols: Size) -> Int { 2 * symbols + states_size }
+
+// Reading never fails. Bad bytes give arbitrary symbols, so ask `is_at_end` before trusting them.
+// `unread` is negative once the reader has run out of words.
+pub type Reader { bytes: [u8], unread: Int, first: u32, second: u32 }
+  where bytes.size >= states_size and unread <= bytes.size
+
+pub fn Reader.of(bytes: [u8]) -> Reader? {
+  if bytes.size < states_size { return none }
+  unread = bytes.size - states_size
+  Reader { bytes, unread, first: bytes.load_le32(unread), second: bytes.load_le32(unread + 4) }
+}
+
+pub inline fn Reader.get(edit self, edit model: Model) -> Symbol {
+  symbol = model.symbol_at(i16(@first % slots))
+  @advance(model.span_of(symbol))
+  model.learn(symbol)
+  symbol
+}
+
+pub inline fn Reader.get_bits(edit self, count: BitCount) -> Size {
+  size = slots >> count
+  number = Int(@first % slots) >> (slot_bits - count)
+  @advance(Span { start: u16(number * size), size: u16(size) })
+  number
+}
+
+inline fn Reader.advance(edit self, span: Span) {
+  state = (@first / slots) * span.size + @first % slots - span.start
+
+  // As in the writer, the word is always loaded, and only used if it's needed.
+  refills = Int(state < lowest_state)
+  word = u32(@bytes.load_le16(max(@unread - 2, 0)))
+  @unread -= 2 * refills
+  @first = @second
+  @second = (state << (16 * refills)) | (word * u32(refills))
+}
+
+// Whether the reader has used exactly the bytes that it was given, and is where a writer begins.
+pub fn Reader.is_at_end(self) -> Bool {
+  @unread == 0 and @first == lowest_state and @second == lowest_state
+}
