@@ -1,7 +1,7 @@
 // Codes a row's gaps and jumps, exactly. Most cells are like all those near them, so one symbol
 // stands for a group of 8, and only a mixed group has a symbol for each cell.
 
-import ./entropy { Model, Reader, Writer }
+import ./entropy { Malformed, Model, Reader, Writer }
 import ./jumps { Cell }
 
 const group_size = 8
@@ -57,30 +57,27 @@ pub simd fn write_cells(edit writer: Writer, edit models: CellModels, above: [Ce
   }
 }
 
-// Returns false if it reads a symbol that's never written.
 pub simd fn read_cells(
   edit reader: Reader,
   edit models: CellModels,
   above: [Cell],
   edit row: [Cell],
-) -> Bool {
+) {
   require above.size == row.size
 
   var previous = Group.missing
   for start in 0..row.size by group_size {
     end = min(start + group_size, row.size)
     symbol = reader.get(edit models.groups[Int(previous)][Int(group_of(above[start..end]))])
-    previous = Group.all.get(symbol) else return false
+    previous = Group.all.get(symbol) else fail Malformed {}
     match previous {
       :continuous => row[start..end].fill(:continuous)
       :missing => row[start..end].fill(:missing)
       :mixed => for x in start..end {
         (left, up, up_right) = context_of(above, row, x)
         cell = reader.get(edit models.cells[Int(left)][Int(up)][Int(up_right)])
-        row[x] = Cell.all.get(cell) else return false
+        row[x] = Cell.all.get(cell) else fail Malformed {}
       }
     }
   }
-
-  true
 }

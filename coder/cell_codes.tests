@@ -7,7 +7,7 @@ fn written(above: [Cell], row: [Cell]) -> List<u8> {
 fn read_back(bytes: [u8], above: [Cell]) -> List<Cell>? {
   var reader = try Reader.of(bytes), models = CellModels()
   var row = List.filled(above.size, Cell.jump_both)
-  if not read_cells(edit reader, edit models, above, edit row) { return none }
+  read_cells(edit reader, edit models, above, edit row) catch _ { return none }
   if reader.is_at_end() { row } else { none }
 }
 

@@ -115,6 +115,9 @@ pub fn Writer.flush(edit self) -> List<u8> {
 // The most bytes that this many calls of `put` and `put_bits` can take.
 pub fn max_size(symbols: Size) -> Int { 2 * symbols + states_size }
 
+// For the reader's callers, when they get symbols that no writer would have put.
+pub data Malformed {}
+
 // Reading never fails. Bad bytes give arbitrary symbols, so ask `is_at_end` before trusting them.
 // `unread` is negative once the reader has run out of words.
 pub type Reader { bytes: [u8], unread: Int, first: u32, second: u32 }

@@ -61,13 +61,17 @@ pub simd fn find_reaches(above: Outline, row: Outline, edit reaches: [Reach]) {
   reaches[last] = reach_at(above, row, last)
 }
 
-// `roughness` is a running mean of how far predictions have missed on this part of the surface.
-pub data Sample { level: u32 = 0, roughness: u32 = 0 }
+// A running mean of how far predictions have missed on this part of a surface.
+pub type Roughness = u32 where it < 1 << 21
+
+pub data Sample { level: u32 = 0, roughness: Roughness = 0 }
 
 pub data Neighbors { left: Sample, above_left: Sample, above: Sample, above_right: Sample }
 
 // `quarters` is the level times 4. It may be off either end of the ladder.
-pub data Prediction { quarters: Int, roughness: u32 }
+pub data Prediction { quarters: Quarters, roughness: Roughness }
+
+pub type Quarters = Int where -(1 << 35) <= it <= 1 << 35
 
 // Returns none for a cell that starts a surface.
 pub inline fn predict(reach: Reach, near: Neighbors) -> Prediction? {
@@ -95,4 +99,4 @@ pub inline fn predict(reach: Reach, near: Neighbors) -> Prediction? {
   }
 }
 
-inline fn mean_roughness(a: Sample, b: Sample) -> u32 { u32((Int(a.roughness) + b.roughness) / 2) }
+inline fn mean_roughness(a: Sample, b: Sample) -> Roughness { (a.roughness + b.roughness) / 2 }

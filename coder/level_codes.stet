@@ -1,0 +1,147 @@
+// Codes a row's levels, exactly, by how far each one misses its prediction.
+
+import ./entropy { BitCount, Malformed, Model, Reader, Writer }
+import ./jumps { Cell }
+import ./prediction { Neighbors, Prediction, Reach, Roughness, Sample, predict }
+
+// This symbol says that a miss is too large for the others, and that a number follows.
+const escape = 15
+
+// Roughness is 16 times the mean miss, so a new surface is expected to miss by 2.
+const first_roughness: Roughness = 32
+const largest_counted_miss = (1 << 17) - 1
+
+const max_digits = 9
+
+type Number = Int where 0 <= it < 1 << (4 * max_digits)
+
+// A number is written as how many hex digits it has, and then those digits, highest first.
+type NumberModels { count: Model = Model(), digits: [Model; max_digits] = [Model(); max_digits] }
+
+inline fn put_number(edit writer: Writer, edit models: NumberModels, number: Number) {
+  count = (u64(number).bit_width() + 3) / 4
+  writer.put(edit models.count, count)
+  for i in reverse 0..count { writer.put(edit models.digits[i], (number >> (4 * i)) & 15) }
+}
+
+inline fn get_number(edit reader: Reader, edit models: NumberModels) -> Number {
+  count = reader.get(edit models.count)
+  if count > max_digits { fail Malformed {} }
+  var number = 0
+  for i in reverse 0..count { number |= reader.get(edit models.digits[i]) << (4 * i) }
+  number
+}
+
+// A miss's odds depend on the roughness, and on which quarter of a level the prediction is in.
+pub type LevelModels { misses: [Model; 64], escapes: NumberModels, starts: NumberModels }
+
+pub fn LevelModels.new() -> LevelModels {
+  LevelModels { misses: [Model(); 64], escapes: NumberModels {}, starts: NumberModels {} }
+}
+
+inline fn nearest_level(expected: Prediction) -> Int { (expected.quarters + 2) >> 2 }
+
+// On a rough surface, a miss's low bits are noise. Without them, its mean is under 4.
+inline fn noise_bits_of(expected: Prediction) -> BitCount {
+  (expected.roughness | 63).bit_width() - 6
+}
+
+inline fn model_index(expected: Prediction) -> Int {
+  Int((expected.roughness >> noise_bits_of(expected)) & 0b111100) + (expected.quarters & 3)
+}
+
+inline fn roughness_after(expected: Prediction, miss: Size) -> Roughness {
+  u32(Int(expected.roughness) * 3 / 4 + 4 * min(miss, largest_counted_miss))
+}
+
+// The differences 0, -1, 1, -2, 2… are the misses 0, 1, 2, 3, 4…
+inline fn miss_of(difference: Int) -> Int { (difference * 2) ^ (difference >> 63) }
+
+inline fn difference_of(miss: Size) -> Int { (miss >> 1) ^ -(miss & 1) }
+
+// Has `code` write or read each cell that returned, from left to right.
+inline fn each_return<E>(
+  above: [Sample],
+  cells: [Cell],
+  reaches: [Reach],
+  edit row: [Sample],
+  code: fn(Size, Prediction?) -> Sample fails E,
+) fails E {
+  require above.size == row.size, cells.size == row.size, reaches.size == row.size
+
+  var left = Sample {}
+  for x, cell in cells {
+    if cell != :missing {
+      // At the row's ends, the reach leaves out the neighbors that these indexes stand in for.
+      above_left = above[max(x - 1, 0)]
+      above_right = above[min(x + 1, above.size - 1)]
+      near = Neighbors { left, above_left, above: above[x], above_right }
+      left = code(x, predict(reaches[x], near))
+    } else {
+      left = Sample {}
+    }
+
+    row[x] = left
+  }
+}
+
+// Fills `row` with the samples that the next row is predicted from.
+pub simd fn write_levels(
+  edit writer: Writer,
+  edit models: LevelModels,
+  above: [Sample],
+  cells: [Cell],
+  reaches: [Reach],
+  levels: [u32],
+  edit row: [Sample],
+) {
+  require above.size == row.size, cells.size == row.size, reaches.size == row.size
+  require levels.size == row.size
+
+  each_return(above, cells, reaches, edit row, (x, prediction) => {
+    level = levels[x]
+    expected = prediction else {
+      put_number(edit writer, edit models.starts, level)
+      return Sample { level, roughness: first_roughness }
+    }
+
+    miss = miss_of(level - nearest_level(expected))
+    noise_bits = noise_bits_of(expected)
+    high = miss >> noise_bits
+    writer.put(edit models.misses[model_index(expected)], min(high, escape))
+    if high >= escape { put_number(edit writer, edit models.escapes, high - escape) }
+    if noise_bits > 0 { writer.put_bits(miss, noise_bits) }
+    Sample { level, roughness: roughness_after(expected, miss) }
+  })
+}
+
+pub simd fn read_levels(
+  edit reader: Reader,
+  edit models: LevelModels,
+  above: [Sample],
+  cells: [Cell],
+  reaches: [Reach],
+  edit row: [Sample],
+) {
+  require above.size == row.size, cells.size == row.size, reaches.size == row.size
+
+  each_return(above, cells, reaches, edit row, (_, prediction) => {
+    expected = prediction else {
+      level = checked_level(get_number(edit reader, edit models.starts))
+      return Sample { level, roughness: first_roughness }
+    }
+
+    var miss: Size = reader.get(edit models.misses[model_index(expected)])
+    if miss == escape { miss += get_number(edit reader, edit models.escapes) }
+    noise_bits = noise_bits_of(expected)
+    if noise_bits > 0 { miss = (miss << noise_bits) + reader.get_bits(noise_bits) }
+    level = checked_level(nearest_level(expected) + difference_of(miss))
+    Sample { level, roughness: roughness_after(expected, miss) }
+  })
+}
+
+// A cell that returned can't have level 0, which would make it missing.
+inline fn checked_level(level: Int) -> u32 {
+  if not (1 <= level <= u32.max_value()) { fail Malformed {} }
+  u32(level)
+}
