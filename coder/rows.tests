@@ -1,0 +1,35 @@
+import ./settings { Allowance, Area }
+
+const trench = Settings {
+  columns: 4,
+  tolerance: Allowance { fixed: 2 },
+  jump: Allowance { fixed: 50 },
+  excavations: [Area { first_row: 1, first_column: 2, rows: 1, columns: 2 }],
+}
+
+test "rows come back rounded, with their gaps and jumps" {
+  var encoder = RowEncoder(trench), decoder = RowDecoder(trench)
+  expect decoder.decode(encoder.encode([900, 0, 906, 910])) == Row {
+    distances: [898, 0, 908, 908],
+    cells: [:continuous, :missing, :continuous, :continuous],
+  }
+
+  expect decoder.decode(encoder.encode([901, 400, 404, 911])) == Row {
+    distances: [903, 398, 404, 911],
+    cells: [:continuous, :jump_left, :jump_above, :jump_left],
+  }
+
+  expect decoder.decode(encoder.encode([0, 0, 404, 0]))
+    == Row { distances: [0, 0, 403, 0], cells: [:missing, :missing, :continuous, :missing] }
+}
+
+test "no row is larger than the limit" (rows: List<[u32; 4]>) {
+  var encoder = RowEncoder(trench)
+  for row in rows { expect encoder.encode(row).size <= max_row_size(4) }
+}
+
+test "a row with bytes to spare, or too few, is refused" {
+  var encoder = RowEncoder(trench), decoder = RowDecoder(trench)
+  bytes = encoder.encode([900, 5, 70_000, 910])
+  expect decoder.decode(each(concat([[0, 0], bytes]), copy bytes[2..], [])) fails Malformed {}
+}
