@@ -1,0 +1,112 @@
+// Wraps a file's header, rows and end in frames, so that damage is found before anything is used.
+//
+// A file is the signature and then its frames. A frame is its payload's size as a varint, the
+// payload, and a checksum. That covers the earlier frames too, so it also shows if one was lost,
+// repeated or moved.
+
+import crc
+import leb128
+
+const magic: [u8] = "CAVE"
+const version: u8 = 1
+const signature_size = 5
+const checksum_size = 4
+
+// An offset counts bytes from the start of the file. `too_large` holds the limit that was passed.
+pub type DecodeError =
+  | not_a_sweep
+  | unknown_version(u8)
+  | damaged(Size)
+  | truncated
+  | trailing_bytes(Size)
+  | too_large(Size)
+
+pub DecodeError is Shown {
+  fn text(self) -> Text {
+    match self {
+      :not_a_sweep => "this isn't a coded sweep"
+      :unknown_version(found) => "the sweep is in version {found} of the format, and not {version}"
+      :damaged(offset) => "the sweep is damaged, in the frame that starts at byte {offset}"
+      :truncated => "the sweep is cut short"
+      :trailing_bytes(offset) => "there's more data after the sweep, at byte {offset}"
+      :too_large(max_cells) => "the sweep has more cells than max_cells, which is {max_cells}"
+    }
+  }
+}
+
+// The running checksum leaves out the earlier checksums. A CRC that's fed its own value always
+// comes to the same number, and would forget all that came before.
+pub type FrameWriter { checksum: u32, ready: List<u8> }
+
+pub fn FrameWriter.new() -> FrameWriter { FrameWriter { checksum: 0, ready: magic + [version] } }
+
+pub fn FrameWriter.put(edit self, payload: [u8]) {
+  start = @ready.size
+  leb128.put(edit @ready, u64(payload.size))
+  @ready.extend(payload)
+  @checksum = crc.crc32c(@checksum, @ready[start..])
+  @ready.put_le32(@checksum)
+}
+
+// Returns the file's next bytes.
+pub fn FrameWriter.take_ready(edit self) -> List<u8> { replace(edit @ready, []) }
+
+// `buffer[used..]` hasn't been read, and starts `offset` bytes into the file.
+pub type FrameReader { buffer: List<u8>, used: Size, pub readonly offset: Size, checksum: u32 }
+  where used <= buffer.size
+
+pub fn FrameReader.new() -> FrameReader {
+  FrameReader { buffer: [], used: 0, offset: 0, checksum: 0 }
+}
+
+pub fn FrameReader.push(edit self, bytes: [u8]) {
+  // Waiting until half is used keeps the moving linear, however far the caller pushes ahead.
+  if 2 * @used >= @buffer.size { @buffer.remove_range(0, replace(edit @used, 0)) }
+  @buffer.extend(bytes)
+}
+
+pub fn FrameReader.has_unread_bytes(self) -> Bool { @used < @buffer.size }
+
+pub data Frame { offset: Size, payload: List<u8> }
+
+// Returns none until the whole frame has been pushed. `max_size` keeps a damaged size from making
+// it wait for, and hold, the rest of the file.
+pub fn FrameReader.next(edit self, max_size: Int) -> Frame? fails DecodeError {
+  if @offset == 0 {
+    if not has_signature(@buffer[@used..]) { return none }
+    @skip(signature_size)
+  }
+
+  unread = @buffer[@used..]
+  var start = 0
+  size = leb128.read(unread, edit start) else {
+    if unread.size >= leb128.max_size { fail :damaged(@offset) }
+    return none
+  }
+
+  if size > max_size { fail :damaged(@offset) }
+  if size > unread.size - start - checksum_size { return none }
+  end = start + Int(size)
+  checksum = crc.crc32c(@checksum, unread[..end])
+  if checksum != unread.load_le32(end) { fail :damaged(@offset) }
+
+  frame = Frame { offset: @offset, payload: unread[start..end] }
+  @checksum = checksum
+  @skip(end + checksum_size)
+  frame
+}
+
+fn FrameReader.skip(edit self, size: Size) {
+  require size <= @buffer.size - @used
+
+  @used += size
+  @offset += size
+}
+
+// Returns false if it's too soon to tell.
+fn has_signature(bytes: [u8]) -> Bool fails DecodeError {
+  if not magic.starts_with(bytes.first_items(magic.size)) { fail :not_a_sweep }
+  if bytes.size < signature_size { return false }
+  if bytes[magic.size] != version { fail :unknown_version(bytes[magic.size]) }
+  true
+}
