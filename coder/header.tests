@@ -1,0 +1,26 @@
+test "settings come back, unless an excavation is off the grid" (chosen: Settings) {
+  if chosen.excavations.all(area => Int(area.first_column) + area.columns <= chosen.columns) {
+    expect read_header(header_of(chosen)) == chosen
+  } else {
+    expect read_header(header_of(chosen)) fails Malformed {}
+  }
+}
+
+test "a header, worked by hand" {
+  expect read_header([0xac, 2, 1, 2, 3, 4, 5, 6, 7, 8, 9, 10]) == Settings {
+    columns: 300,
+    tolerance: Allowance { fixed: 1, ppm: 2 },
+    excavation_tolerance: Allowance { fixed: 3, ppm: 4 },
+    jump: Allowance { fixed: 5, ppm: 6 },
+    excavations: [Area { first_row: 7, first_column: 8, rows: 9, columns: 10 }],
+  }
+}
+
+test "a number that's out of range or left out is refused" {
+  expect read_header([0, 0, 0, 0, 0, 0, 0]) fails Malformed {}
+  expect read_header([0x81, 0x80, 0x40, 0, 0, 0, 0, 0, 0]) fails Malformed {}
+  expect read_header([1, 0, 0xff, 0xff, 0x7f, 0, 0, 0, 0]) fails Malformed {}
+  expect read_header([1, 0x80, 0x80, 0x80, 0x80, 0x10, 0, 0, 0, 0, 0]) fails Malformed {}
+  expect read_header([1, 0, 0, 0, 0, 0]) fails Malformed {}
+  expect read_header([1, 0, 0, 0, 0, 0, 0, 0]) fails Malformed {}
+}
