@@ -1,9 +1,136 @@
 // Codes a laser scanner's sweep as distances by angle, with more error allowed far away.
+//
+// A sweep is a grid of whole-number distances, in any unit, with `no_return` where no light came
+// back. `Encoder` and `Decoder` work a row at a time. `encode` and `decode` take a whole sweep.
 
 pub module
 
+import system
+import ./coder/frames { FrameReader, FrameWriter }
+import ./coder/header { header_of, read_header }
+import ./coder/jumps
+import ./coder/rows { RowDecoder, RowEncoder, max_row_size }
 import ./coder/settings
 
-pub type PartsPerMillion = settings.PartsPerMillion
-
 pub type Allowance = settings.Allowance
+pub type Area = settings.Area
+pub type Cell = jumps.Cell
+pub type Columns = settings.Columns
+pub type DecodeError = frames.DecodeError
+pub type PartsPerMillion = settings.PartsPerMillion
+pub type Row = rows.Row
+pub type Settings = settings.Settings
+
+pub const no_return: u32 = settings.no_return
+pub const max_columns = settings.max_columns
+
+// `stray_excavation` holds the area's index, and `wrong_row_size` how many distances the row had.
+pub type EncodeError = stray_excavation(Size) | wrong_row_size(Size)
+
+pub EncodeError is Shown {
+  fn text(self) -> Text {
+    match self {
+      :stray_excavation(index) => "excavation {index} reaches past the last column"
+      :wrong_row_size(size) => "a row has {size} distances, which isn't one for each column"
+    }
+  }
+}
+
+// Write out what each call returns, in order, and that's the file.
+pub unique type Encoder { rows: RowEncoder, frames: FrameWriter }
+
+// An excavation that's off the grid is refused, since its owner may expect it to wrap around.
+pub fn Encoder.new(take settings: Settings) -> Encoder fails EncodeError {
+  if settings.find_stray_excavation() is some(index) { fail :stray_excavation(index) }
+  var frames = FrameWriter()
+  frames.put(header_of(settings))
+  Encoder { rows: RowEncoder(settings), frames }
+}
+
+// Returns the file's next bytes, which hold all of this row. A row that's refused changes nothing.
+pub fn Encoder.add_row(edit self, distances: [u32]) -> List<u8> fails EncodeError {
+  if distances.size != @rows.columns() { fail :wrong_row_size(distances.size) }
+  @frames.put(@rows.encode(distances))
+  @frames.take_ready()
+}
+
+// Returns the file's last bytes. Without them, it's read as cut short.
+pub fn Encoder.finish(take self) -> List<u8> {
+  @frames.put([])
+  @frames.take_ready()
+}
+
+// Push the file in chunks of any size, and after each, take rows until there are none.
+pub type Decoder { frames: FrameReader, rows: RowDecoder?, stage: Stage }
+
+type Stage = reading | ended | failed(DecodeError)
+
+pub fn Decoder.new() -> Decoder {
+  Decoder { frames: FrameReader(), rows: none, stage: :reading }
+}
+
+pub fn Decoder.push(edit self, bytes: [u8]) { @frames.push(bytes) }
+
+// Returns none until `next_row` has read the header.
+pub fn Decoder.settings(self) -> read Settings? { @rows?.settings() }
+
+// Returns none if it needs more bytes, or the sweep has ended. A row is only returned once its
+// checksum has matched. After a failure, every later call fails in the same way.
+pub fn Decoder.next_row(edit self) -> Row? fails DecodeError {
+  if @stage is :failed(error) { fail error }
+  @read_row() catch error {
+    @stage = :failed(error)
+    fail error
+  }
+}
+
+// Fails unless the whole of one sweep has been pushed. Rows that weren't taken are checked too.
+pub fn Decoder.finish(edit self) fails DecodeError {
+  while @next_row() is not none {}
+  if @stage is not :ended { fail :truncated }
+}
+
+fn Decoder.read_row(edit self) -> Row? fails DecodeError {
+  while @stage is :reading {
+    if edit @rows is some(decoder) {
+      frame = try @frames.next(max_row_size(decoder.settings().columns))
+      if not frame.payload.is_empty() {
+        return decoder.decode(frame.payload) catch _ { fail :damaged(frame.offset) }
+      }
+
+      @stage = :ended
+    } else {
+      frame = try @frames.next(system.no_limit)
+      @rows = RowDecoder(read_header(frame.payload) catch _ { fail :damaged(frame.offset) })
+    }
+  }
+
+  if @frames.has_unread_bytes() { fail :trailing_bytes(@frames.offset) }
+  none
+}
+
+// A restored sweep. Its lists hold the rows one after another.
+pub data Sweep { settings: Settings, distances: List<u32>, cells: List<Cell> }
+
+// `distances` holds the rows one after another.
+pub fn encode(settings: Settings, distances: [u32]) -> List<u8> fails EncodeError {
+  var encoder = Encoder(settings), bytes = List<u8>()
+  for row in distances.chunks(settings.columns) { bytes.extend(encoder.add_row(row)) }
+  bytes + encoder.finish()
+}
+
+// A few hundred bytes can stand for a million cells, so give `max_cells` if you don't trust them.
+pub fn decode(bytes: [u8], max_cells: Size = system.default_decode_limit) -> Sweep
+    fails DecodeError {
+  var decoder = Decoder(), distances = List<u32>(), cells = List<Cell>()
+  decoder.push(bytes)
+  while decoder.next_row() is some(row) {
+    if row.cells.size > max_cells - cells.size { fail :too_large(max_cells) }
+    distances.extend(row.distances)
+    cells.extend(row.cells)
+  }
+
+  decoder.finish()
+  settings = decoder.settings() else panic("a sweep can't end before its header")
+  Sweep { settings, distances, cells }
+}

@@ -1,0 +1,78 @@
+const trench = Settings {
+  columns: 4,
+  tolerance: Allowance { fixed: 2, ppm: 1000 },
+  jump: Allowance { fixed: 50, ppm: 20_000 },
+  excavations: [Area { first_row: 1, first_column: 2, rows: 2, columns: 2 }],
+  excavation_tolerance: Allowance { fixed: 1 },
+}
+
+const scanned: List<u32> = [9000, 0, 9060, 9100, 9010, 400, 404, 9110, 0, 398, 401, 9123]
+
+test "an empty sweep keeps its settings" {
+  expect decode(encode(trench, [])) == Sweep { settings: trench, distances: [], cells: [] }
+}
+
+test "each row can be read as soon as it's written" {
+  var encoder = Encoder(trench), decoder = Decoder(), restored = List<u32>()
+  expect decoder.settings() is none
+  for row in scanned.chunks(4) {
+    decoder.push(encoder.add_row(row))
+    restored.extend((decoder.next_row() else panic("the row isn't there")).distances)
+    expect decoder.next_row() is none
+    expect decoder.finish() fails :truncated
+  }
+
+  decoder.push(encoder.finish())
+  expect decoder.finish() succeeds
+  expect restored == decode(encode(trench, scanned)).distances
+}
+
+test "a row of the wrong size is refused, and changes nothing" {
+  var encoder = Encoder(trench)
+  expect encoder.add_row([1, 2, 3, 4, 5]) fails :wrong_row_size(5)
+  expect encoder.add_row(scanned[..4]) + encoder.finish() == encode(trench, scanned[..4])
+  expect encode(trench, scanned[..7]) fails :wrong_row_size(3)
+}
+
+test "an excavation that's off the grid is refused" {
+  expect encode(Settings { ..trench, columns: 3 }, []) fails :stray_excavation(0)
+}
+
+test "a file that's cut short anywhere is refused" {
+  file = encode(trench, scanned)
+  for size in 0..file.size { expect decode(file[..size]) fails :truncated }
+}
+
+test "a file with any bit flipped is refused, and only true rows come before that" {
+  file = encode(trench, scanned)
+  expected = decode(file).distances
+  for bit in 0..8 * file.size {
+    var damaged = copy file, decoder = Decoder(), restored = List<u32>()
+    damaged[bit / 8] ^= u8(1) << (bit % 8)
+    decoder.push(damaged)
+    while (decoder.next_row() catch _ { none }) is some(row) { restored.extend(row.distances) }
+    expect restored == expected[..restored.size]
+    expect decoder.finish() fails _
+  }
+}
+
+test "bytes after the end are refused" {
+  file = encode(trench, scanned)
+  expect decode(file + [0]) fails DecodeError.trailing_bytes(file.size)
+}
+
+test "a decoder doesn't carry on after a bad row with a good checksum" {
+  var writer = FrameWriter(), encoder = RowEncoder(trench), decoder = Decoder()
+  writer.put(header_of(trench))
+  decoder.push(writer.take_ready())
+  writer.put([1, 2, 3])
+  writer.put(encoder.encode(scanned[..4]))
+  decoder.push(writer.take_ready())
+  for _ in 0..2 { expect decoder.next_row() fails :damaged(24) }
+}
+
+test "max_cells limits the result" {
+  file = encode(trench, scanned)
+  expect decode(file, max_cells: 12).distances.size == 12
+  expect decode(file, max_cells: 11) fails :too_large(11)
+}
