@@ -19,12 +19,19 @@ inline fn is_jump(a: u32, b: u32, jump: Allowance) -> Bool {
 }
 
 inline fn classify(here: u32, left: u32, above: u32, jump: Allowance) -> Cell {
-  jumps_left = is_jump(here, left, jump)
-  jumps_above = is_jump(here, above, jump)
-  if_jump_left: Cell = if jumps_above { :jump_both } else { :jump_left }
-  otherwise: Cell = if jumps_above { :jump_above } else { :continuous }
-  returned = if jumps_left { if_jump_left } else { otherwise }
-  if here == no_return { :missing } else { returned }
+  // A chain of tests on one byte is vectorized, where a table or nested tests aren't.
+  jumps = u8(is_jump(here, left, jump)) + 2 * u8(is_jump(here, above, jump))
+  if here == no_return {
+    :missing
+  } else if jumps == 0 {
+    :continuous
+  } else if jumps == 1 {
+    :jump_left
+  } else if jumps == 2 {
+    :jump_above
+  } else {
+    :jump_both
+  }
 }
 
 // Takes true distances. Above the first row, nothing has returned.

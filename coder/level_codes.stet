@@ -1,5 +1,6 @@
 // Codes a row's levels, exactly, by how far each one misses its prediction.
 
+import hint
 import ./entropy { BitCount, Malformed, Model, Reader, Writer }
 import ./jumps { Cell }
 import ./prediction { Neighbors, Prediction, Reach, Roughness, Sample, predict }
@@ -69,20 +70,33 @@ inline fn each_return<E>(
 ) fails E {
   require above.size == row.size, cells.size == row.size, reaches.size == row.size
 
-  var left = Sample {}
-  for x, cell in cells {
-    if cell != :missing {
-      // At the row's ends, the reach leaves out the neighbors that these indexes stand in for.
-      above_left = above[max(x - 1, 0)]
-      above_right = above[min(x + 1, above.size - 1)]
-      near = Neighbors { left, above_left, above: above[x], above_right }
-      left = code(x, predict(reaches[x], near))
-    } else {
-      left = Sample {}
-    }
-
+  var left = Sample {}, x = 0
+  while x < row.size {
+    // At the row's ends, the reach leaves out the neighbors that these indexes stand in for.
+    around = neighbors(left, above, max(x - 1, 0), x, min(x + 1, above.size - 1))
+    left = if cells[x] == :missing { Sample {} } else { code(x, predict(reaches[x], around)) }
     row[x] = left
+    x += 1
+
+    // Nearly every cell is in the middle of a surface, so those have a loop with less to decide.
+    while x + 1 < row.size and reaches[x] == :full {
+      left = code(x, predict(:full, neighbors(left, above, x - 1, x, x + 1)))
+      row[x] = left
+      x += 1
+    }
   }
+}
+
+inline fn neighbors(
+  left: Sample,
+  above: [Sample],
+  before: Size,
+  x: Size,
+  after: Size,
+) -> Neighbors {
+  require before < above.size, x < above.size, after < above.size
+
+  Neighbors { left, above_left: above[before], above: above[x], above_right: above[after] }
 }
 
 // Fills `row` with the samples that the next row is predicted from.
@@ -109,7 +123,11 @@ pub simd fn write_levels(
     noise_bits = noise_bits_of(expected)
     high = miss >> noise_bits
     writer.put(edit models.misses[model_index(expected)], min(high, escape))
-    if high >= escape { put_number(edit writer, edit models.escapes, high - escape) }
+    if high >= escape {
+      hint.cold_path()
+      put_number(edit writer, edit models.escapes, high - escape)
+    }
+
     if noise_bits > 0 { writer.put_bits(miss, noise_bits) }
     Sample { level, roughness: roughness_after(expected, miss) }
   })
@@ -132,7 +150,11 @@ pub simd fn read_levels(
     }
 
     var miss: Size = reader.get(edit models.misses[model_index(expected)])
-    if miss == escape { miss += get_number(edit reader, edit models.escapes) }
+    if miss == escape {
+      hint.cold_path()
+      miss += get_number(edit reader, edit models.escapes)
+    }
+
     noise_bits = noise_bits_of(expected)
     if noise_bits > 0 { miss = (miss << noise_bits) + reader.get_bits(noise_bits) }
     level = checked_level(nearest_level(expected) + difference_of(miss))
