@@ -13,16 +13,36 @@ const farthest = 0xffff_ffff
 // need be. All the distances then fit in about 600 bands.
 const band_fraction = 32
 
-// A run of steps of the same size, which is 2 * radius + 1.
-type Band { first_distance: u32, first_level: u32, radius: u32, steps: u32 }
-
-fn Band.step(self) -> Int { 2 * Int(@radius) + 1 }
-
-fn Band.has_distance(self, distance: u32) -> Bool {
-  0 <= Int(distance) - @first_distance < @step() * @steps
+// A run of steps of the same size, which is 2 * radius + 1. The top band's last step may be short.
+type Band {
+  first_distance: u32,
+  last_distance: u32,
+  first_level: u32,
+  last_level: u32,
+  radius: Radius,
 }
 
-fn Band.has_level(self, level: u32) -> Bool { 0 <= Int(level) - @first_level < @steps }
+type Radius = u32 where it < 1 << 31
+
+fn Band.step(self) -> u32 { 2 * @radius + 1 }
+
+fn Band.has_distance(self, distance: u32) -> Bool { @first_distance <= distance <= @last_distance }
+
+fn Band.has_level(self, level: u32) -> Bool { @first_level <= level <= @last_level }
+
+inline fn Band.level_of(self, distance: u32) -> u32 {
+  require @has_distance(distance)
+
+  @first_level + (distance - @first_distance) / @step()
+}
+
+// A short step may end before its middle. Its distances are then all nearer to its end.
+inline fn Band.distance_of(self, level: u32) -> u32 {
+  require @has_level(level)
+
+  middle = Int(level - @first_level) * Int(@step()) + @first_distance + @radius
+  u32(min(middle, Int(@last_distance)))
+}
 
 pub type Ladder { bands: List<Band> }
 
@@ -37,9 +57,10 @@ pub fn Ladder.new(tolerance: Allowance, other_tolerance: Allowance, jump: Allowa
     steps = min(distance / band_fraction, farthest - distance) / step + 1
     bands.push(Band {
       first_distance: first,
+      last_distance: u32(min(distance + steps * step - 1, farthest)),
       first_level: u32(level),
+      last_level: u32(level + steps - 1),
       radius: u32(radius),
-      steps: u32(steps),
     })
 
     distance += steps * step
@@ -49,28 +70,45 @@ pub fn Ladder.new(tolerance: Allowance, other_tolerance: Allowance, jump: Allowa
   Ladder { bands }
 }
 
-// `hint` is the band to try first, and is left at the one that was used. Any value will do, but
-// neighboring cells are nearly always in the same band.
-pub inline fn Ladder.level_of(self, distance: u32, edit hint: Size) -> u32 {
-  if distance == no_return { return 0 }
-  if hint >= @bands.size or not @bands[hint].has_distance(distance) {
-    hint = @bands.partition_point(band => band.first_distance <= distance) - 1
-  }
+fn Ladder.band_with_distance(self, distance: u32) -> Band {
+  require distance != no_return
 
-  band = @bands[hint]
-  band.first_level + (distance - band.first_distance) / u32(band.step())
+  @bands[@bands.partition_point(band => band.last_distance < distance)]
 }
 
 // Returns none for a level that's above the top of the ladder.
-pub inline fn Ladder.distance_of(self, level: u32, edit hint: Size) -> u32? {
-  if level == 0 { return no_return }
-  if hint >= @bands.size or not @bands[hint].has_level(level) {
-    hint = @bands.partition_point(band => band.first_level <= level) - 1
-    if not @bands[hint].has_level(level) { return none }
+fn Ladder.band_with_level(self, level: u32) -> Band? {
+  @bands.get(@bands.partition_point(band => band.last_level < level))
+}
+
+// Neighboring cells are nearly always in the same band, so this seldom has to search.
+pub fn Ladder.round(self, distances: [u32], edit levels: [u32]) {
+  require levels.size == distances.size
+
+  var band = @bands[0]
+  for x, distance in distances {
+    if distance == no_return {
+      levels[x] = 0
+    } else {
+      if not band.has_distance(distance) { band = @band_with_distance(distance) }
+      levels[x] = band.level_of(distance)
+    }
+  }
+}
+
+// Returns false if a level is above the top of the ladder.
+pub fn Ladder.restore(self, levels: [u32], edit distances: [u32]) -> Bool {
+  require levels.size == distances.size
+
+  var band = @bands[0]
+  for x, level in levels {
+    if level == 0 {
+      distances[x] = no_return
+    } else {
+      if not band.has_level(level) { band = @band_with_level(level) else return false }
+      distances[x] = band.distance_of(level)
+    }
   }
 
-  // The top step's middle may not fit in a u32. Its distances are then all nearer to `farthest`.
-  band = @bands[hint]
-  middle = Int(level - band.first_level) * band.step() + band.first_distance + band.radius
-  u32(min(middle, farthest))
+  true
 }

@@ -2,10 +2,18 @@ const unlimited = Allowance { fixed: farthest, ppm: 1_000_000 }
 
 fn ladder_for(tolerance: Allowance) -> Ladder { Ladder(tolerance, unlimited, unlimited) }
 
-fn Ladder.rounded(self, distance: u32, take hint: Size = 0) -> u32? {
-  level = @level_of(distance, edit hint)
-  @distance_of(level, edit hint)
+fn Ladder.levels(self, distances: [u32]) -> List<u32> {
+  var levels = List.filled(distances.size, u32(0))
+  @round(distances, edit levels)
+  levels
 }
+
+fn Ladder.distances(self, levels: [u32]) -> List<u32>? {
+  var distances = List.filled(levels.size, u32(0))
+  if @restore(levels, edit distances) { distances } else { none }
+}
+
+fn Ladder.rounded(self, distance: u32) -> u32? { (try @distances(@levels([distance])))[0] }
 
 test "a fixed tolerance of 2 gives steps of 5" {
   ladder = ladder_for(Allowance { fixed: 2 })
@@ -22,16 +30,14 @@ test "the step grows with range, and uses nearly all of the tolerance" {
   ladder = ladder_for(tolerance)
   expect ladder.bands.size < 700
   for band in ladder.bands {
-    last = min(band.first_distance + band.step() * band.steps - 1, farthest)
-    expect band.radius * 100 >= tolerance.at(u32(last)) * 94
+    expect band.radius * 100 >= tolerance.at(band.last_distance) * 94
   }
 }
 
 test "both ends of every band are within each limit" (a: Allowance, b: Allowance, jump: Allowance) {
   ladder = Ladder(a, b, jump)
   for band in ladder.bands {
-    last = u32(min(band.first_distance + band.step() * band.steps - 1, farthest))
-    for distance in [band.first_distance, last] {
+    for distance in [band.first_distance, band.last_distance] {
       restored = ladder.rounded(distance) else panic("a level is off the ladder")
       error = (Int(restored) - distance).abs()
       expect restored != no_return
@@ -40,15 +46,14 @@ test "both ends of every band are within each limit" (a: Allowance, b: Allowance
   }
 }
 
-test "the hint doesn't change the answer" (tolerance: Allowance, distance: u32, hint: Size) {
+test "a cell's neighbors don't change its answer" (tolerance: Allowance, distances: List<u32>) {
   ladder = ladder_for(tolerance)
-  expect ladder.rounded(distance, hint) == ladder.rounded(distance)
+  expect ladder.distances(ladder.levels(distances)) == distances.filter_map(d => ladder.rounded(d))
 }
 
 test "a level above the top has no distance" {
   ladder = ladder_for(Allowance { fixed: 1 })
-  var hint: Size = 0
-  top = ladder.level_of(farthest, edit hint)
-  expect ladder.distance_of(top, edit hint) == farthest - 1
-  expect ladder.distance_of(top + 1, edit hint) is none
+  top = ladder.levels([farthest])[0]
+  expect ladder.distances([top]) == [farthest - 1]
+  expect ladder.distances([top + 1]) is none
 }
