@@ -76,3 +76,17 @@ test "max_cells limits the result" {
   expect decode(file, max_cells: 12).distances.size == 12
   expect decode(file, max_cells: 11) fails :too_large(11)
 }
+
+// Damage to a file stops at a checksum, so only forged frames reach the code behind it.
+test "a forged row is refused, or has gaps just where it says" (junk: List<u8>, flips: List<u16>) {
+  var writer = FrameWriter(), encoder = RowEncoder(trench)
+  writer.put(header_of(trench))
+  writer.put(encoder.encode(scanned[..4]))
+  var forged = junk + encoder.encode(scanned[4..8])
+  for flip in flips { forged[Int(flip) / 8 % forged.size] ^= u8(1) << (flip % 8) }
+  writer.put(forged)
+  writer.put([])
+
+  sweep = decode(writer.take_ready()) catch :damaged(_) { return }
+  expect sweep.distances.map(d => d == no_return) == sweep.cells.map(cell => cell == :missing)
+}
