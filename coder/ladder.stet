@@ -13,6 +13,15 @@ const farthest = 0xffff_ffff
 // need be. All the distances then fit in about 600 bands.
 const band_fraction = 32
 
+// Every error has to be within both tolerances, and within a quarter of a jump.
+pub data Limits { tolerance: Allowance, other_tolerance: Allowance, jump: Allowance }
+
+pub spec fn Limits.allow(self, error: Int, distance: u32) -> Bool {
+  error <= @tolerance.at(distance)
+    and error <= @other_tolerance.at(distance)
+    and 4 * error <= @jump.at(distance)
+}
+
 // A run of steps of the same size, which is 2 * radius + 1. The top band's last step may be short.
 type Band {
   first_distance: u32,
@@ -21,6 +30,8 @@ type Band {
   last_level: u32,
   radius: Radius,
 }
+  claim 1 <= @first_level <= @first_distance <= @last_distance
+  claim @last_level == @first_level + (@last_distance - @first_distance) / (2 * @radius + 1)
 
 type Radius = u32 where it < 1 << 31
 
@@ -32,6 +43,8 @@ fn Band.has_level(self, level: u32) -> Bool { @first_level <= level <= @last_lev
 
 inline fn Band.level_of(self, distance: u32) -> u32 {
   require @has_distance(distance)
+  claim @has_level(result)
+  claim (Int(@distance_of(result)) - distance).abs() <= @radius
 
   @first_level + (distance - @first_distance) / @step()
 }
@@ -39,54 +52,110 @@ inline fn Band.level_of(self, distance: u32) -> u32 {
 // A short step may end before its middle. Its distances are then all nearer to its end.
 inline fn Band.distance_of(self, level: u32) -> u32 {
   require @has_level(level)
+  claim @has_distance(result)
 
   middle = Int(level - @first_level) * Int(@step()) + @first_distance + @radius
   u32(min(middle, Int(@last_distance)))
 }
 
-pub type Ladder { bands: List<Band> }
+// Whether the bands follow one another from distance 1 and level 1, each within the limits.
+spec fn is_chain(bands: [Band], limits: Limits) -> Bool {
+  bands.all(band => limits.allow(band.radius, band.first_distance))
+    and (bands.is_empty() or bands[0].first_distance == 1 and bands[0].first_level == 1)
+    and (every i in 1..bands.size {
+      bands[i].first_distance == bands[i - 1].last_distance + 1
+        and bands[i].first_level == bands[i - 1].last_level + 1
+    })
+    and (every j in 0..bands.size {
+      every i in 0..j { bands[i].last_level < bands[j].first_level }
+    })
+}
 
-// Makes a ladder whose error is within both tolerances, and within a quarter of a jump.
-pub fn Ladder.new(tolerance: Allowance, other_tolerance: Allowance, jump: Allowance) -> Ladder {
+pub type Ladder { pub readonly limits: Limits, bands: List<Band> }
+  claim is_chain(@bands, @limits)
+  claim @bands.size > 0 and @bands[@bands.size - 1].last_distance == farthest
+
+pub fn Ladder.new(limits: Limits) -> Ladder {
+  claim result.limits == limits
+
   var bands = List<Band>(), distance = 1, level = 1
   while distance <= farthest {
-    // Allowances only grow with range, so what's allowed here is allowed in the whole band.
-    first = u32(distance)
-    radius = min(min(tolerance.at(first), other_tolerance.at(first)), jump.at(first) / 4)
-    step = 2 * radius + 1
-    steps = min(distance / band_fraction, farthest - distance) / step + 1
-    bands.push(Band {
-      first_distance: first,
-      last_distance: u32(min(distance + steps * step - 1, farthest)),
-      first_level: u32(level),
-      last_level: u32(level + steps - 1),
-      radius: u32(radius),
-    })
+    invariant is_chain(bands, limits) and 1 <= level <= distance
+    invariant if bands.last() is some(top) {
+      distance == top.last_distance + 1 and level == top.last_level + 1
+    } else {
+      distance == 1
+    }
 
-    distance += steps * step
-    level += steps
+    invariant bands.all(band => band.last_level < level)
+
+    band = band_from(u32(distance), u32(level), limits)
+    distance = Int(band.last_distance) + 1
+    level = Int(band.last_level) + 1
+    bands.push(band)
   }
 
-  Ladder { bands }
+  Ladder { limits, bands }
+}
+
+fn band_from(first_distance: u32, first_level: u32, limits: Limits) -> Band {
+  require 1 <= first_level <= first_distance
+  claim result.first_distance == first_distance and result.first_level == first_level
+  claim limits.allow(result.radius, first_distance)
+
+  // Allowances only grow with range, so what's allowed here is allowed in the whole band.
+  tolerance = min(limits.tolerance.at(first_distance), limits.other_tolerance.at(first_distance))
+  radius = min(tolerance, limits.jump.at(first_distance) / 4)
+  step = 2 * radius + 1
+  steps = first_distance / band_fraction / step + 1
+  last_distance = u32(min(first_distance + steps * step - 1, farthest))
+  last_level = first_level + (last_distance - first_distance) / u32(step)
+  Band { first_distance, last_distance, first_level, last_level, radius: u32(radius) }
 }
 
 fn Ladder.band_with_distance(self, distance: u32) -> Band {
   require distance != no_return
+  claim @bands.has(result) and result.has_distance(distance)
 
   @bands[@bands.partition_point(band => band.last_distance < distance)]
 }
 
 // Returns none for a level that's above the top of the ladder.
 fn Ladder.band_with_level(self, level: u32) -> Band? {
+  require level != 0
+  claim every band in @bands {
+    if band.has_level(level) { result == band }
+  }
+
+  claim if result is some(band) { @bands.has(band) and band.has_level(level) }
+
   @bands.get(@bands.partition_point(band => band.last_level < level))
+}
+
+// What a level stands for, if anything.
+pub spec fn Ladder.restored(self, level: u32) -> u32? {
+  if level == 0 { return no_return }
+  band = try @band_with_level(level)
+  band.distance_of(level)
+}
+
+// Whether a distance came back close enough, and is missing only if it was missing before.
+pub spec fn Limits.accept(self, distance: u32, restored: u32?) -> Bool {
+  restored is some(back)
+    and (back == no_return) == (distance == no_return)
+    and @allow((Int(back) - distance).abs(), distance)
 }
 
 // Neighboring cells are nearly always in the same band, so this seldom has to search.
 pub fn Ladder.round(self, distances: [u32], edit levels: [u32]) {
   require levels.size == distances.size
+  claim every x in 0..levels.size { @limits.accept(distances[x], @restored(levels[x])) }
 
   var band = @bands[0]
   for x, distance in distances {
+    invariant @bands.has(band)
+    invariant every done in 0..x { @limits.accept(distances[done], @restored(levels[done])) }
+
     if distance == no_return {
       levels[x] = 0
     } else {
@@ -99,9 +168,17 @@ pub fn Ladder.round(self, distances: [u32], edit levels: [u32]) {
 // Returns false if a level is above the top of the ladder.
 pub fn Ladder.restore(self, levels: [u32], edit distances: [u32]) -> Bool {
   require levels.size == distances.size
+  claim if result {
+    every x in 0..levels.size { @restored(levels[x]) == distances[x] }
+  } else {
+    any level in levels { @restored(level) is none }
+  }
 
   var band = @bands[0]
   for x, level in levels {
+    invariant @bands.has(band)
+    invariant every done in 0..x { @restored(levels[done]) == distances[done] }
+
     if level == 0 {
       distances[x] = no_return
     } else {

@@ -1,6 +1,8 @@
 const unlimited = Allowance { fixed: farthest, ppm: 1_000_000 }
 
-fn ladder_for(tolerance: Allowance) -> Ladder { Ladder(tolerance, unlimited, unlimited) }
+fn ladder_for(tolerance: Allowance) -> Ladder {
+  Ladder(Limits { tolerance, other_tolerance: unlimited, jump: unlimited })
+}
 
 fn Ladder.levels(self, distances: [u32]) -> List<u32> {
   var levels = List.filled(distances.size, u32(0))
@@ -35,7 +37,7 @@ test "the step grows with range, and uses nearly all of the tolerance" {
 }
 
 test "both ends of every band are within each limit" (a: Allowance, b: Allowance, jump: Allowance) {
-  ladder = Ladder(a, b, jump)
+  ladder = Ladder(Limits { tolerance: a, other_tolerance: b, jump })
   for band in ladder.bands {
     for distance in [band.first_distance, band.last_distance] {
       restored = ladder.rounded(distance) else panic("a level is off the ladder")

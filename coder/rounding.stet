@@ -1,14 +1,25 @@
 // Rounds whole rows, on a finer ladder inside the excavations.
 
-import ./ladder { Ladder }
-import ./settings { Settings, no_return }
+import ./ladder { Ladder, Limits }
+import ./settings { Area, Settings, no_return }
+
+pub spec fn is_excavated(areas: [Area], row: Int, column: Int) -> Bool {
+  areas.any(
+    area => 0 <= row - area.first_row < area.rows and 0 <= column - area.first_column < area.columns
+  )
+}
 
 // Sets each column's flag to whether that cell of the row is in an excavation.
 pub fn mark_excavations(settings: Settings, row: Size, edit excavated: [Bool]) {
   require excavated.size == settings.columns, settings.find_stray_excavation() is none
+  claim every x in 0..excavated.size { excavated[x] == is_excavated(settings.excavations, row, x) }
 
   excavated.fill(false)
-  for area in settings.excavations {
+  for i, area in settings.excavations {
+    invariant every x in 0..excavated.size {
+      excavated[x] == is_excavated(settings.excavations[..i], row, x)
+    }
+
     if area.has_row(row) { excavated[area.first_column..area.end_column()].fill(true) }
   }
 }
@@ -16,19 +27,27 @@ pub fn mark_excavations(settings: Settings, row: Size, edit excavated: [Bool]) {
 pub type Rounder { general: Ladder, excavation: Ladder }
 
 pub fn Rounder.new(settings: Settings) -> Rounder {
+  limits = Limits {
+    tolerance: settings.tolerance,
+    other_tolerance: settings.tolerance,
+    jump: settings.jump,
+  }
+
   Rounder {
-    general: Ladder(settings.tolerance, settings.tolerance, settings.jump),
-    excavation: Ladder(settings.tolerance, settings.excavation_tolerance, settings.jump),
+    general: Ladder(limits),
+    excavation: Ladder(Limits { ..limits, other_tolerance: settings.excavation_tolerance }),
   }
 }
 
-fn Rounder.ladder(self, is_excavated: Bool) -> read Ladder {
-  if is_excavated { @excavation } else { @general }
+fn Rounder.ladder(self, in_excavation: Bool) -> read Ladder {
+  if in_excavation { @excavation } else { @general }
 }
 
 // Returns where the run of equal flags that begins at `start` ends.
 fn run_end(flags: [Bool], start: Size) -> Size {
   require start < flags.size
+  claim start < result <= flags.size
+  claim every x in start..result { flags[x] == flags[start] }
 
   flag = flags[start]
   for x in start + 1..flags.size {
@@ -38,11 +57,20 @@ fn run_end(flags: [Bool], start: Size) -> Size {
   flags.size
 }
 
+spec fn Rounder.is_rounded(self, distance: u32, in_excavation: Bool, level: u32) -> Bool {
+  ladder = @ladder(in_excavation)
+  ladder.limits.accept(distance, ladder.restored(level))
+}
+
 pub simd fn Rounder.round(self, distances: [u32], excavated: [Bool], edit levels: [u32]) {
   require excavated.size == distances.size, levels.size == distances.size
+  claim every x in 0..levels.size { @is_rounded(distances[x], excavated[x], levels[x]) }
 
   var start: Size = 0
   while start < levels.size {
+    invariant start <= levels.size
+    invariant every x in 0..start { @is_rounded(distances[x], excavated[x], levels[x]) }
+
     end = run_end(excavated, start)
     @ladder(excavated[start]).round(distances[start..end], edit levels[start..end])
     start = end
@@ -52,9 +80,18 @@ pub simd fn Rounder.round(self, distances: [u32], excavated: [Bool], edit levels
 // Returns none if a level is above the top of its ladder.
 pub simd fn Rounder.restore(self, levels: [u32], excavated: [Bool]) -> List<u32>? {
   require excavated.size == levels.size
+  claim if result is some(distances) {
+    distances.size == levels.size
+      and every x in 0..levels.size { @ladder(excavated[x]).restored(levels[x]) == distances[x] }
+  } else {
+    any x in 0..levels.size { @ladder(excavated[x]).restored(levels[x]) is none }
+  }
 
   var distances = List.filled(levels.size, no_return), start: Size = 0
   while start < levels.size {
+    invariant start <= levels.size and distances.size == levels.size
+    invariant every x in 0..start { @ladder(excavated[x]).restored(levels[x]) == distances[x] }
+
     end = run_end(excavated, start)
     ladder = @ladder(excavated[start])
     if not ladder.restore(levels[start..end], edit distances[start..end]) { return none }
