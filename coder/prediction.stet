@@ -53,6 +53,7 @@ inline fn reach_at(above: Outline, row: Outline, x: Size) -> Reach {
 
 pub simd fn find_reaches(above: Outline, row: Outline, edit reaches: [Reach]) {
   require reaches.size > 0, above.cells.size == reaches.size, row.cells.size == reaches.size
+  claim every x in 0..reaches.size { reaches[x] == reach_at(above, row, x) }
 
   // The ends are done apart, so that the loop has no tests for them and can be vectorized.
   last = reaches.size - 1
@@ -100,3 +101,34 @@ pub inline fn predict(reach: Reach, near: Neighbors) -> Prediction? {
 }
 
 inline fn mean_roughness(a: Sample, b: Sample) -> Roughness { (a.roughness + b.roughness) / 2 }
+
+// Whether a cell's left edge, or its top edge, has a return on each side and no marked jump.
+spec fn is_open_left(row: [Cell], x: Int) -> Bool {
+  0 < x < row.size and row[x] is :continuous | :jump_above and row[x - 1] is not :missing
+}
+
+spec fn is_open_above(above: [Cell], row: [Cell], x: Int) -> Bool {
+  0 <= x < row.size and row[x] is :continuous | :jump_left and above[x] is not :missing
+}
+
+// Let the neighbors change in any way, apart from those that the cell reaches through open edges.
+// Its prediction stays the same.
+pub proof fn no_prediction_crosses_a_jump(
+  above: Outline,
+  row: Outline,
+  x: Size,
+  a: Neighbors,
+  b: Neighbors,
+) {
+  require x < row.cells.size, above.cells.size == row.cells.size
+  require a.left == b.left or not is_open_left(row.cells, x)
+  require a.above == b.above or not is_open_above(above.cells, row.cells, x)
+  require a.above_left == b.above_left
+    or not (is_open_left(row.cells, x)
+      and is_open_above(above.cells, row.cells, x)
+      and is_open_left(above.cells, x)
+      and is_open_above(above.cells, row.cells, x - 1))
+  require a.above_right == b.above_right
+    or not (is_open_above(above.cells, row.cells, x) and is_open_left(above.cells, x + 1))
+  claim predict(reach_at(above, row, x), a) == predict(reach_at(above, row, x), b)
+}
