@@ -5,6 +5,9 @@
 
 pub module
 
+// The decoder reads outside bytes, so every index, shift and sum has to be proved safe.
+must only panic explicitly
+
 import system
 import ./coder/frames { FrameReader, FrameWriter }
 import ./coder/header { header_of, read_header }

@@ -18,11 +18,13 @@ pub type Symbol = Int where 0 <= it < 16
 pub type BitCount = Int where 0 <= it <= slot_bits
 
 // The slots that belong to a symbol. The more it has, the fewer bits it takes.
-data Span { start: u16, size: u16 }
+type Span { start: u16, size: u16 }
+  claim 0 < @size and @start + @size <= slots
 
 // The odds of 16 symbols, as the first slot of each. They fill one vector, and each symbol always
 // keeps at least one slot.
 pub type Model { starts: [i16; 16] }
+  claim @starts[0] == 0 and every k in 1..16 { @starts[k - 1] < @starts[k] }
 
 // Each symbol begins about three quarters as likely as the one before.
 pub fn Model.new() -> Model {
@@ -56,6 +58,9 @@ inline fn Model.span_of(self, symbol: Symbol) -> Span {
 }
 
 inline fn Model.symbol_at(self, slot: i16) -> Symbol {
+  require slot >= 0
+  claim @span_of(result).start <= slot < @span_of(result).start + @span_of(result).size
+
   // The first start is 0, so it's never later than the slot.
   var later = u32(1) << 16
   for k in 0..16 {
@@ -65,14 +70,30 @@ inline fn Model.symbol_at(self, slot: i16) -> Symbol {
   later.trailing_zeros() - 1
 }
 
-inline fn Model.learn(edit self, symbol: Symbol) {
+inline fn Model.learn(edit self, symbol: Symbol) { self = @after(symbol) }
+
+inline fn Model.after(self, symbol: Symbol) -> Model {
   target = certain[symbol]
   var starts = @starts
   for k in 0..16 {
-    starts[k] = starts[k] +% ((target[k] -% starts[k]) >> learning_shift)
+    invariant every done in 0..k { starts[done] == moved(@starts[done], target[done]) }
+    invariant every later in k..16 { starts[later] == @starts[later] }
+
+    starts[k] = moved(starts[k], target[k])
   }
 
-  @starts = starts
+  prove every k in 0..16 {
+    target[k] == if k <= symbol { k } else { slots - 16 + k }
+  }
+
+  prove every k in 0..16 { @starts[k] >= 0 }
+  Model { starts }
+}
+
+inline fn moved(start: i16, target: i16) -> i16 {
+  claim if start >= 0 and target >= 0 { 64 * result <= 63 * start + target < 64 * result + 64 }
+
+  start +% ((target -% start) >> learning_shift)
 }
 
 pub type Writer { spans: List<Span> = [] }
@@ -119,9 +140,9 @@ pub fn max_size(symbols: Size) -> Int { 2 * symbols + states_size }
 pub data Malformed {}
 
 // Reading never fails. Bad bytes give arbitrary symbols, so ask `is_at_end` before trusting them.
-// `unread` is negative once the reader has run out of words.
+// `unread` is -1 once the reader has run out of words.
 pub type Reader { bytes: [u8], unread: Int, first: u32, second: u32 }
-  where bytes.size >= states_size and unread <= bytes.size
+  where bytes.size >= states_size and -1 <= unread <= bytes.size
 
 pub fn Reader.of(bytes: [u8]) -> Reader? {
   if bytes.size < states_size { return none }
@@ -144,12 +165,14 @@ pub inline fn Reader.get_bits(edit self, count: BitCount) -> Size {
 }
 
 inline fn Reader.advance(edit self, span: Span) {
-  state = (@first / slots) * span.size + @first % slots - span.start
+  proved require span.start <= @first % slots < span.start + span.size
+
+  state = (@first / slots) * span.size + (@first % slots - span.start)
 
   // As in the writer, the word is always loaded, and only used if it's needed.
   refills = Int(state < lowest_state)
   word = u32(@bytes.load_le16(max(@unread - 2, 0)))
-  @unread -= 2 * refills
+  @unread = max(@unread - 2 * refills, -1)
   @first = @second
   @second = (state << (16 * refills)) | (word * u32(refills))
 }

@@ -16,9 +16,9 @@ const checksum_size = 4
 pub type DecodeError =
   | not_a_sweep
   | unknown_version(u8)
-  | damaged(Size)
+  | damaged(Int)
   | truncated
-  | trailing_bytes(Size)
+  | trailing_bytes(Int)
   | too_large(Size)
 
 pub DecodeError is Shown {
@@ -52,7 +52,7 @@ pub fn FrameWriter.put(edit self, payload: [u8]) {
 pub fn FrameWriter.take_ready(edit self) -> List<u8> { replace(edit @ready, []) }
 
 // `buffer[used..]` hasn't been read, and starts `offset` bytes into the file.
-pub type FrameReader { buffer: List<u8>, used: Size, pub readonly offset: Size, checksum: u32 }
+pub type FrameReader { buffer: List<u8>, used: Size, pub readonly offset: Int, checksum: u32 }
   where used <= buffer.size
 
 pub fn FrameReader.new() -> FrameReader {
@@ -67,7 +67,7 @@ pub fn FrameReader.push(edit self, bytes: [u8]) {
 
 pub fn FrameReader.has_unread_bytes(self) -> Bool { @used < @buffer.size }
 
-pub data Frame { offset: Size, payload: List<u8> }
+pub data Frame { offset: Int, payload: List<u8> }
 
 // Returns none until the whole frame has been pushed. `max_size` keeps a damaged size from making
 // it wait for, and hold, the rest of the file.
@@ -100,7 +100,7 @@ fn FrameReader.skip(edit self, size: Size) {
   require size <= @buffer.size - @used
 
   @used += size
-  @offset += size
+  @offset = @offset.checked_add(size) else panic("no file has 2^63 bytes")
 }
 
 // Returns false if it's too soon to tell.

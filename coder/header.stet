@@ -21,6 +21,8 @@ pub fn header_of(settings: Settings) -> List<u8> {
 }
 
 pub fn read_header(bytes: [u8]) -> Settings fails Malformed {
+  claim if succeeds { result.find_stray_excavation() is none }
+
   var at = 0
   columns = Columns.of(read_field(bytes, edit at)) else fail Malformed {}
   tolerance = read_allowance(bytes, edit at)
@@ -29,6 +31,8 @@ pub fn read_header(bytes: [u8]) -> Settings fails Malformed {
 
   var excavations = List<Area>()
   while at < bytes.size {
+    decreases bytes.size - at
+
     first_row = read_field(bytes, edit at)
     first_column = read_field(bytes, edit at)
     rows = read_field(bytes, edit at)
@@ -46,6 +50,8 @@ fn read_allowance(bytes: [u8], edit at: Int) -> Allowance {
 }
 
 fn read_field(bytes: [u8], edit at: Int) -> u32 {
+  claim if succeeds { old at < at <= bytes.size }
+
   number = leb128.read(bytes, edit at) else fail Malformed {}
   u32.of(number) else fail Malformed {}
 }

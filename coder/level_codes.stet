@@ -55,10 +55,12 @@ inline fn roughness_after(expected: Prediction, miss: Size) -> Roughness {
   u32(Int(expected.roughness) * 3 / 4 + 4 * min(miss, largest_counted_miss))
 }
 
-// The differences 0, -1, 1, -2, 2… are the misses 0, 1, 2, 3, 4…
-inline fn miss_of(difference: Int) -> Int { (difference * 2) ^ (difference >> 63) }
+type Difference = Int where -(1 << 56) <= it <= 1 << 56
 
-inline fn difference_of(miss: Size) -> Int { (miss >> 1) ^ -(miss & 1) }
+// The differences 0, -1, 1, -2, 2… are the misses 0, 1, 2, 3, 4…
+inline fn miss_of(difference: Difference) -> Int { (difference * 2) ^ (difference >> 63) }
+
+inline fn difference_of(miss: Size) -> Difference { (miss >> 1) ^ -(miss & 1) }
 
 // Has `code` write or read each cell that returned, from left to right.
 inline fn each_return<E>(

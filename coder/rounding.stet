@@ -11,7 +11,8 @@ pub spec fn is_excavated(areas: [Area], row: Int, column: Int) -> Bool {
 
 // Sets each column's flag to whether that cell of the row is in an excavation.
 pub fn mark_excavations(settings: Settings, row: Size, edit excavated: [Bool]) {
-  require excavated.size == settings.columns, settings.find_stray_excavation() is none
+  require excavated.size == settings.columns
+  proved require settings.find_stray_excavation() is none
   claim every x in 0..excavated.size { excavated[x] == is_excavated(settings.excavations, row, x) }
 
   excavated.fill(false)

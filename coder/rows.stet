@@ -28,8 +28,14 @@ type Context {
   cell_models: CellModels,
   level_models: LevelModels,
 }
+  claim @settings.find_stray_excavation() is none
+  claim @outline.cells.size == @settings.columns and @outline_above.cells.size == @settings.columns
+  claim @samples.size == @settings.columns and @samples_above.size == @settings.columns
+  claim @reaches.size == @settings.columns
 
 fn Context.new(take settings: Settings) -> Context {
+  proved require settings.find_stray_excavation() is none
+
   columns = settings.columns
   Context {
     rounder: Rounder(settings),
@@ -46,6 +52,8 @@ fn Context.new(take settings: Settings) -> Context {
 }
 
 fn Context.begin_row(edit self) {
+  claim @settings.columns == old @settings.columns
+
   swap(edit @outline, edit @outline_above)
   swap(edit @samples, edit @samples_above)
   mark_excavations(@settings, @rows_begun, edit @outline.excavated)
@@ -58,8 +66,12 @@ pub type RowEncoder {
   levels: List<u32>,
   writer: Writer,
 }
+  claim @distances_above.size == @context.settings.columns
+    and @levels.size == @context.settings.columns
 
 pub fn RowEncoder.new(take settings: Settings) -> RowEncoder {
+  proved require settings.find_stray_excavation() is none
+
   columns = settings.columns
   RowEncoder {
     context: Context(settings),
@@ -104,6 +116,8 @@ pub fn RowEncoder.encode(edit self, distances: [u32]) -> List<u8> {
 pub type RowDecoder { context: Context }
 
 pub fn RowDecoder.new(take settings: Settings) -> RowDecoder {
+  proved require settings.find_stray_excavation() is none
+
   RowDecoder { context: Context(settings) }
 }
 
