@@ -90,3 +90,20 @@ test "a forged row is refused, or has gaps just where it says" (junk: List<u8>, 
   sweep = decode(writer.take_ready()) catch :damaged(_) { return }
   expect sweep.distances.map(d => d == no_return) == sweep.cells.map(cell => cell == :missing)
 }
+
+test "a forged header, or a level that's off the ladder, is refused" {
+  var writer = FrameWriter()
+  writer.put([0])
+  expect decode(writer.take_ready()) fails :damaged(5)
+
+  var exact = RowEncoder(Settings { ..trench, tolerance: Allowance {} })
+  writer = FrameWriter()
+  writer.put(header_of(trench))
+  writer.put(exact.encode([1_000_000, 0, 0, 0]))
+  expect decode(writer.take_ready()) fails :damaged(24)
+}
+
+test "a failure says what's wrong" {
+  expect "{EncodeError.stray_excavation(2)}" == "excavation 2 reaches past the last column"
+  expect "{DecodeError.too_large(9)}" == "the sweep has more cells than max_cells, which is 9"
+}
