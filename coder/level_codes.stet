@@ -1,6 +1,5 @@
 // Codes a row's levels, exactly, by how far each one misses its prediction.
 
-import hint
 import ./entropy { BitCount, Malformed, Model, Reader, Writer }
 import ./jumps { Cell }
 import ./prediction { Neighbors, Prediction, Reach, Roughness, Sample, predict }
@@ -125,10 +124,7 @@ pub simd fn write_levels(
     noise_bits = noise_bits_of(expected)
     high = miss >> noise_bits
     writer.put(edit models.misses[model_index(expected)], min(high, escape))
-    if high >= escape {
-      hint.cold_path()
-      put_number(edit writer, edit models.escapes, high - escape)
-    }
+    if high >= escape { put_number(edit writer, edit models.escapes, high - escape) }
 
     if noise_bits > 0 { writer.put_bits(miss, noise_bits) }
     Sample { level, roughness: roughness_after(expected, miss) }
@@ -152,10 +148,7 @@ pub simd fn read_levels(
     }
 
     var miss: Size = reader.get(edit models.misses[model_index(expected)])
-    if miss == escape {
-      hint.cold_path()
-      miss += get_number(edit reader, edit models.escapes)
-    }
+    if miss == escape { miss += get_number(edit reader, edit models.escapes) }
 
     noise_bits = noise_bits_of(expected)
     if noise_bits > 0 { miss = (miss << noise_bits) + reader.get_bits(noise_bits) }
