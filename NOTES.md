@@ -14,3 +14,15 @@
 5. No distance is predicted from the other side of a marked jump.
 6. A damaged or unfinished file is refused, and never read as a different cave.
 7. Coding a sweep row by row takes no more memory for a tall sweep than for a short one.
+
+## Other rules
+- An excavation that's given no tolerance is stored exactly.
+- Excavations may overlap, be empty, or run past the last row. One that runs past the last column is refused, so a trench across the start of a full turn takes two.
+- The first and last columns aren't neighbors, even in a full turn.
+- An edge beside a missing return is never a jump.
+- A row of the wrong size is refused, and the encoder can carry on.
+- A sweep may have no rows.
+- Bytes after the end of a sweep are refused.
+- Once a decoder has found damage, every later call fails in the same way. A file that's only cut short can still be continued.
+- `Decoder.finish` checks and discards any rows that weren't taken.
+- Coding a restored sweep again, with the same settings, loses nothing more.
