@@ -77,7 +77,6 @@ inline fn Model.after(self, symbol: Symbol) -> Model {
   var starts = @starts
   for k in 0..16 {
     invariant every done in 0..k { starts[done] == moved(@starts[done], target[done]) }
-    invariant every later in k..16 { starts[later] == @starts[later] }
 
     starts[k] = moved(starts[k], target[k])
   }

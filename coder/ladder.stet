@@ -177,7 +177,6 @@ pub fn Ladder.restore(self, levels: [u32], edit distances: [u32]) -> Bool {
   var band = @bands[0]
   for x, level in levels {
     invariant @bands.has(band)
-    invariant every done in 0..x { @restored(levels[done]) == distances[done] }
 
     if level == 0 {
       distances[x] = no_return

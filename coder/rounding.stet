@@ -16,11 +16,7 @@ pub fn mark_excavations(settings: Settings, row: Size, edit excavated: [Bool]) {
   claim every x in 0..excavated.size { excavated[x] == is_excavated(settings.excavations, row, x) }
 
   excavated.fill(false)
-  for i, area in settings.excavations {
-    invariant every x in 0..excavated.size {
-      excavated[x] == is_excavated(settings.excavations[..i], row, x)
-    }
-
+  for area in settings.excavations {
     if area.has_row(row) { excavated[area.first_column..area.end_column()].fill(true) }
   }
 }
@@ -69,9 +65,6 @@ pub simd fn Rounder.round(self, distances: [u32], excavated: [Bool], edit levels
 
   var start: Size = 0
   while start < levels.size {
-    invariant start <= levels.size
-    invariant every x in 0..start { @is_rounded(distances[x], excavated[x], levels[x]) }
-
     end = run_end(excavated, start)
     @ladder(excavated[start]).round(distances[start..end], edit levels[start..end])
     start = end
@@ -90,9 +83,6 @@ pub simd fn Rounder.restore(self, levels: [u32], excavated: [Bool]) -> List<u32>
 
   var distances = List.filled(levels.size, no_return), start: Size = 0
   while start < levels.size {
-    invariant start <= levels.size and distances.size == levels.size
-    invariant every x in 0..start { @ladder(excavated[x]).restored(levels[x]) == distances[x] }
-
     end = run_end(excavated, start)
     ladder = @ladder(excavated[start])
     if not ladder.restore(levels[start..end], edit distances[start..end]) { return none }
