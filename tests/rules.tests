@@ -2,7 +2,7 @@
 
 import cavescan { Allowance, Cell, Settings, decode, encode }
 import random
-import ./scenes { holds, scene }
+import ./scenes { holds, scene, winding_trench }
 
 fn is_within(error: Int, allowance: Allowance, distance: u32) -> Bool {
   error.abs() * 1_000_000 <= Int(allowance.fixed) * 1_000_000 + Int(distance) * allowance.ppm
@@ -67,6 +67,11 @@ test "the rules hold at the ends of every range" {
   var rng = random.new(1)
   settings = Settings { columns: each(1, 2, 9), tolerance: each(ends), jump: each(ends) }
   expect_rules(settings, List.filled_by(180, _ => distances[rng.below(distances.size)]))
+}
+
+test "the rules hold in a trench of many areas" {
+  var rng = random.new(1)
+  expect_rules(winding_trench(300), List.filled_by(12 * 300, _ => u32(5000 + rng.below(200))))
 }
 
 test "coding a restored sweep again loses nothing more" (seed: Int) {

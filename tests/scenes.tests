@@ -59,3 +59,15 @@ pub fn scene(seed: Int) -> Scene {
 
   Scene { settings, distances }
 }
+
+// A trench that wanders from side to side, with an area for each of its rows.
+pub fn winding_trench(rows: Int) -> Settings {
+  Settings {
+    columns: 12,
+    tolerance: Allowance { fixed: 20 },
+    jump: Allowance { fixed: 500 },
+    excavations: List.filled_by(rows, y => {
+      Area { first_row: u32(y), first_column: u32((y % 10 - 5).abs()), rows: 1, columns: 4 }
+    }),
+  }
+}
