@@ -90,7 +90,10 @@ pub fn Decoder.next_row(edit self) -> Row? fails DecodeError {
 // Fails unless the whole of one sweep has been pushed. Rows that weren't taken are checked too.
 pub fn Decoder.finish(edit self) fails DecodeError {
   while @next_row() is not none {}
-  if @stage is not :ended { fail :truncated }
+  if @stage is :ended { return }
+  if not @frames.has_flipped_size() { fail :truncated }
+  @stage = :failed(:damaged(@frames.offset))
+  fail :damaged(@frames.offset)
 }
 
 fn Decoder.read_row(edit self) -> Row? fails DecodeError {

@@ -38,22 +38,69 @@ test "an excavation that's off the grid is refused" {
   expect encode(Settings { ..trench, columns: 3 }, []) fails :stray_excavation(0)
 }
 
-test "a file that's cut short anywhere is refused" {
+test "a file that's cut short anywhere is refused, and can be continued" {
   file = encode(trench, scanned)
-  for size in 0..file.size { expect decode(file[..size]) fails :truncated }
+  for size in 0..file.size {
+    expect decode(file[..size]) fails :truncated
+
+    var decoder = Decoder()
+    decoder.push(file[..size])
+    expect decoder.finish() fails :truncated
+    decoder.push(file[size..])
+    expect decoder.finish() succeeds
+  }
 }
 
-test "a file with any bit flipped is refused, and only true rows come before that" {
-  file = encode(trench, scanned)
+// Returns where each frame starts.
+fn frame_offsets(file: [u8]) -> List<Int> {
+  var reader = FrameReader(), offsets = List<Int>()
+  reader.push(file)
+  while reader.next(file.size) is some(frame) { offsets.push(frame.offset) }
+  offsets
+}
+
+// Flips each bit, and expects the rows before its frame, and then a failure that names the frame.
+fn expect_each_flip_found(settings: Settings, distances: [u32], chunk_size: Size) {
+  file = encode(settings, distances)
   expected = decode(file).distances
+  offsets = frame_offsets(file)
   for bit in 0..8 * file.size {
+    at = bit / 8
     var damaged = copy file, decoder = Decoder(), restored = List<u32>()
-    damaged[bit / 8] ^= u8(1) << (bit % 8)
-    decoder.push(damaged)
-    while (decoder.next_row() catch _ { none }) is some(row) { restored.extend(row.distances) }
-    expect restored == expected[..restored.size]
-    expect decoder.finish() fails _
+    damaged[at] ^= u8(1) << (bit % 8)
+    for chunk in damaged.chunks(chunk_size) {
+      decoder.push(chunk)
+      while (decoder.next_row() catch _ { none }) is some(row) { restored.extend(row.distances) }
+    }
+
+    frame = offsets.count(offset => offset <= at) - 1
+    error: DecodeError = match at {
+      0..=3 => :not_a_sweep
+      4 => :unknown_version(damaged[4])
+      else => :damaged(offsets[frame])
+    }
+
+    expect restored == expected[..max(frame - 1, 0) * settings.columns]
+    expect decoder.finish() fails error
+    expect decoder.next_row() fails error
   }
+}
+
+test "any flipped bit is reported where it is, after just the rows before it" {
+  set_time_limit(120s)
+  expect_each_flip_found(trench, scanned, each(1, 1000))
+}
+
+test "a flipped bit is found in a size of two bytes" {
+  set_time_limit(120s)
+  excavations = List.filled(32, trench.excavations[0])
+  expect_each_flip_found(Settings { ..trench, excavations }, scanned[..4], 1000)
+}
+
+test "a complete file with a larger header size is damaged, and not cut short" {
+  var file = encode(trench, scanned)
+  file[5] ^= 0x80
+  expect decode(file) fails :damaged(5)
 }
 
 test "bytes after the end are refused" {

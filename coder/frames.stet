@@ -96,6 +96,23 @@ pub fn FrameReader.next(edit self, max_size: Int) -> Frame? fails DecodeError {
   frame
 }
 
+// A size that has grown makes a whole frame look cut short. So for when no more bytes will come,
+// this asks whether flipping one bit of the size would give a frame with the right checksum.
+pub fn FrameReader.has_flipped_size(self) -> Bool {
+  unread = @buffer[@used..]
+  var trial = FrameReader { buffer: unread, used: 0, offset: @offset, checksum: @checksum }
+  for at, byte in unread.first_items(leb128.max_size) {
+    for bit in 0..8 {
+      trial.buffer[at] = byte ^ (u8(1) << bit)
+      if (trial.next(unread.size) catch _ { none }) is not none { return true }
+    }
+
+    trial.buffer[at] = byte
+  }
+
+  false
+}
+
 fn FrameReader.skip(edit self, size: Size) {
   require size <= @buffer.size - @used
 
