@@ -10,7 +10,7 @@ must only panic explicitly
 
 import system
 import ./coder/frames { FrameReader, FrameWriter }
-import ./coder/header { header_of, read_header }
+import ./coder/header { can_start_header, header_of, read_header }
 import ./coder/jumps
 import ./coder/rows { RowDecoder, RowEncoder, max_row_size }
 import ./coder/settings
@@ -64,12 +64,12 @@ pub fn Encoder.finish(take self) -> List<u8> {
 }
 
 // Push the file in chunks of any size, and after each, take rows until there are none.
-pub type Decoder { frames: FrameReader, rows: RowDecoder?, stage: Stage }
+pub type Decoder { frames: FrameReader, rows: RowDecoder?, stage: Stage, header_checked: Size }
 
 type Stage = reading | ended | failed(DecodeError)
 
 pub fn Decoder.new() -> Decoder {
-  Decoder { frames: FrameReader(), rows: none, stage: :reading }
+  Decoder { frames: FrameReader(), rows: none, stage: :reading, header_checked: 0 }
 }
 
 pub fn Decoder.push(edit self, bytes: [u8]) { @frames.push(bytes) }
@@ -106,13 +106,26 @@ fn Decoder.read_row(edit self) -> Row? fails DecodeError {
 
       @stage = :ended
     } else {
-      frame = try @frames.next(system.no_limit)
+      frame = @frames.next(system.no_limit) else {
+        @check_partial_header()
+        return none
+      }
+
       @rows = RowDecoder(read_header(frame.payload) catch _ { fail :damaged(frame.offset) })
     }
   }
 
   if @frames.has_unread_bytes() { fail :trailing_bytes(@frames.offset) }
   none
+}
+
+// A header can have any size, so a damaged size could make the decoder hold the whole file while it
+// waits. But rows soon stop looking like areas. Looking only after each doubling keeps this linear.
+fn Decoder.check_partial_header(edit self) fails DecodeError {
+  partial = @frames.partial_payload()
+  if partial.is_empty() or partial.size < 2 * @header_checked { return }
+  if not can_start_header(partial) { fail :damaged(@frames.offset) }
+  @header_checked = partial.size
 }
 
 // A restored sweep. Its lists hold the rows one after another.

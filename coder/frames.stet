@@ -96,6 +96,14 @@ pub fn FrameReader.next(edit self, max_size: Int) -> Frame? fails DecodeError {
   frame
 }
 
+// Returns what has come of the payload that `next` is waiting for. No checksum has covered it yet.
+pub fn FrameReader.partial_payload(self) -> [u8] {
+  unread = @buffer[@used..]
+  var start = 0
+  size = leb128.read(unread, edit start) else return unread[..0]
+  unread[start..start + Int(min(size, u64(unread.size - start)))]
+}
+
 // A size that has grown makes a whole frame look cut short. So for when no more bytes will come,
 // this asks whether flipping one bit of the size would give a frame with the right checksum.
 pub fn FrameReader.has_flipped_size(self) -> Bool {

@@ -2,7 +2,7 @@ test "settings come back, unless an excavation is off the grid" (chosen: Setting
   if chosen.excavations.all(area => Int(area.first_column) + area.columns <= chosen.columns) {
     expect read_header(header_of(chosen)) == chosen
   } else {
-    expect read_header(header_of(chosen)) fails Malformed {}
+    expect read_header(header_of(chosen)) fails :invalid
   }
 }
 
@@ -17,10 +17,22 @@ test "a header, worked by hand" {
 }
 
 test "a number that's out of range or left out is refused" {
-  expect read_header([0, 0, 0, 0, 0, 0, 0]) fails Malformed {}
-  expect read_header([0x81, 0x80, 0x40, 0, 0, 0, 0, 0, 0]) fails Malformed {}
-  expect read_header([1, 0, 0xff, 0xff, 0x7f, 0, 0, 0, 0]) fails Malformed {}
-  expect read_header([1, 0x80, 0x80, 0x80, 0x80, 0x10, 0, 0, 0, 0, 0]) fails Malformed {}
-  expect read_header([1, 0, 0, 0, 0, 0]) fails Malformed {}
-  expect read_header([1, 0, 0, 0, 0, 0, 0, 0]) fails Malformed {}
+  expect read_header([0, 0, 0, 0, 0, 0, 0]) fails :invalid
+  expect read_header([0x81, 0x80, 0x40, 0, 0, 0, 0, 0, 0]) fails :invalid
+  expect read_header([1, 0, 0xff, 0xff, 0x7f, 0, 0, 0, 0]) fails :invalid
+  expect read_header([1, 0x80, 0x80, 0x80, 0x80, 0x10, 0, 0, 0, 0, 0]) fails :invalid
+  expect read_header([1, 0, 0, 0, 0, 0]) fails :unfinished
+  expect read_header([1, 0, 0, 0, 0, 0, 0, 0]) fails :unfinished
+  expect read_header(List.filled(10, u8(0xff))) fails :invalid
+}
+
+test "every first part of a header can start one" (chosen: Settings) {
+  excavations = chosen.excavations.filter(area => area.end_column() <= chosen.columns)
+  bytes = header_of(Settings { ..chosen, excavations })
+  for size in 0..=bytes.size { expect can_start_header(bytes[..size]) }
+}
+
+test "an excavation that's off the grid is refused before the header ends" {
+  expect can_start_header([4, 0, 0, 0, 0, 0, 0, 0, 2, 1, 2, 0x80])
+  expect not can_start_header([4, 0, 0, 0, 0, 0, 0, 0, 2, 1, 3, 0x80])
 }
