@@ -18,7 +18,7 @@ pub type Symbol = Int where 0 <= it < 16
 pub type BitCount = Int where 0 <= it <= slot_bits
 
 // The slots that belong to a symbol. The more it has, the fewer bits it takes.
-type Span { start: u16, size: u16 }
+pub type Span { start: u16, size: u16 }
   claim 0 < @size and @start + @size <= slots
 
 // The odds of 16 symbols, as the first slot of each. They fill one vector, and each symbol always
@@ -95,26 +95,105 @@ inline fn moved(start: i16, target: i16) -> i16 {
   start +% ((target -% start) >> learning_shift)
 }
 
-pub type Writer { spans: List<Span> = [] }
+// ## What the claims are stated in
+
+// The slots that a symbol takes, and the odds after it.
+pub spec fn Model.span(self, symbol: Symbol) -> Span {
+  opaque
+  @span_of(symbol)
+}
+
+pub spec fn Model.taught(self, symbol: Symbol) -> Model {
+  opaque
+  @after(symbol)
+}
+
+// The slots that a number's low bits take.
+pub spec fn bits_span(number: Size, count: BitCount) -> Span {
+  opaque
+  size = slots >> count
+  Span { start: u16((number & ((1 << count) - 1)) * size), size: u16(size) }
+}
+
+// All that a reader has yet to use.
+pub spec data Stream { words: List<u8>, first: Int, second: Int }
+
+// Where a writer begins, and so where a reader ends.
+pub spec fn empty_stream() -> Stream {
+  Stream { words: [], first: lowest_state, second: lowest_state }
+}
+
+pub spec fn stream_of(bytes: [u8]) -> Stream? {
+  if bytes.size < states_size { return none }
+  end = bytes.size - states_size
+  Stream { words: bytes[..end], first: bytes.load_le32(end), second: bytes.load_le32(end + 4) }
+}
+
+// What's left once this span is taken, or none if it isn't the one that comes next.
+pub spec fn past_one(stream: Stream?, span: Span) -> Stream? {
+  opaque
+  Stream { words, first, second } = try stream
+  if not (span.start <= first % slots < span.start + span.size) { return none }
+  state = first / slots * span.size + first % slots - span.start
+  if state >= lowest_state { return Stream { words, first: second, second: state } }
+  end = words.size - 2
+  if end < 0 { return none }
+  Stream {
+    words: words[..end],
+    first: second,
+    second: state * 65536 + words[end] + 256 * words[end + 1],
+  }
+}
+
+// The same, for several spans in order.
+pub spec fn past(stream: Stream?, spans: [Span]) -> Stream? {
+  claim if stream is none { result is none }
+
+  if spans.is_empty() { stream } else { past(past_one(stream, spans[0]), spans[1..]) }
+}
+
+pub proof fn past_both(stream: Stream?, a: [Span], b: [Span]) {
+  about past(stream, a + b)
+  claim past(stream, a + b) == past(past(stream, a), b)
+
+  if not a.is_empty() { past_both(past_one(stream, a[0]), a[1..], b) }
+}
+
+// ## Writing
+
+pub type Writer { pub readonly spans: List<Span> = [] }
 
 pub fn Writer.new() -> Writer { Writer {} }
 
 pub inline fn Writer.put(edit self, edit model: Model, symbol: Symbol) {
+  claim @spans == old @spans + [(old model).span(symbol)] and model == (old model).taught(symbol)
+
   @spans.push(model.span_of(symbol))
   model.learn(symbol)
 }
 
 // Writes the low bits of a number, for when their odds are even.
 pub inline fn Writer.put_bits(edit self, number: Size, count: BitCount) {
+  claim @spans == old @spans + [bits_span(number, count)]
+
   size = slots >> count
   @spans.push(Span { start: u16((number & ((1 << count) - 1)) * size), size: u16(size) })
 }
 
 // Returns the bytes of all that was put since the last call.
 pub fn Writer.flush(edit self) -> List<u8> {
+  claim past(stream_of(result), old @spans) == empty_stream()
+  claim @spans.is_empty() and result.size <= max_size(old @spans.size)
+
   var bytes = List.filled(max_size(@spans.size), u8(0)), size = 0
   var first = lowest_state, second = lowest_state
-  for span in reverse @spans {
+  for at, span in reverse @spans {
+    invariant first >= lowest_state and second >= lowest_state
+    invariant 0 <= size <= 2 * (@spans.size - at)
+    invariant past(Stream { words: bytes[..size], first, second }, @spans[at..]) == empty_stream()
+
+    spec before = Stream { words: bytes[..size], first, second }
+
     // The word is always stored, and only kept if the state would overflow. That saves a branch
     // which can't be predicted.
     spills = Int((second >> (32 - slot_bits)) >= span.size)
@@ -123,6 +202,8 @@ pub fn Writer.flush(edit self) -> List<u8> {
     state = second >> (16 * spills)
     second = first
     first = (state / span.size) * slots + state % span.size + span.start
+    prove first / slots == state / span.size and first % slots == state % span.size + span.start
+    prove past_one(Stream { words: bytes[..size], first, second }, span) == before
   }
 
   bytes.store_le32(size, first)
@@ -135,6 +216,8 @@ pub fn Writer.flush(edit self) -> List<u8> {
 // The most bytes that this many calls of `put` and `put_bits` can take.
 pub fn max_size(symbols: Size) -> Int { 2 * symbols + states_size }
 
+// ## Reading
+
 // For the reader's callers, when they get symbols that no writer would have put.
 pub data Malformed {}
 
@@ -143,13 +226,33 @@ pub data Malformed {}
 pub type Reader { bytes: [u8], unread: Int, first: u32, second: u32 }
   where bytes.size >= states_size and -1 <= unread <= bytes.size
 
+pub spec fn Reader.stream(self) -> Stream? {
+  if @unread < 0 {
+    none
+  } else {
+    Stream { words: @bytes[..@unread], first: @first, second: @second }
+  }
+}
+
 pub fn Reader.of(bytes: [u8]) -> Reader? {
+  claim if result is some(reader) {
+    reader.stream() == stream_of(bytes)
+  } else {
+    stream_of(bytes) is none
+  }
+
   if bytes.size < states_size { return none }
   unread = bytes.size - states_size
   Reader { bytes, unread, first: bytes.load_le32(unread), second: bytes.load_le32(unread + 4) }
 }
 
 pub inline fn Reader.get(edit self, edit model: Model) -> Symbol {
+  claim @stream() == past_one((old self).stream(), (old model).span(result))
+  claim model == (old model).taught(result)
+  claim every written: Symbol {
+    if past_one((old self).stream(), (old model).span(written)) is not none { result == written }
+  }
+
   symbol = model.symbol_at(i16(@first % slots))
   @advance(model.span_of(symbol))
   model.learn(symbol)
@@ -157,6 +260,11 @@ pub inline fn Reader.get(edit self, edit model: Model) -> Symbol {
 }
 
 pub inline fn Reader.get_bits(edit self, count: BitCount) -> Size {
+  claim every written: Size {
+    rest = past_one((old self).stream(), bits_span(written, count))
+    if rest is not none { result == written % (1 << count) and @stream() == rest }
+  }
+
   size = slots >> count
   number = Int(@first % slots) >> (slot_bits - count)
   @advance(Span { start: u16(number * size), size: u16(size) })
@@ -165,6 +273,7 @@ pub inline fn Reader.get_bits(edit self, count: BitCount) -> Size {
 
 inline fn Reader.advance(edit self, span: Span) {
   proved require span.start <= @first % slots < span.start + span.size
+  claim @stream() == past_one((old self).stream(), span)
 
   state = (@first / slots) * span.size + (@first % slots - span.start)
 
@@ -178,5 +287,7 @@ inline fn Reader.advance(edit self, span: Span) {
 
 // Whether the reader has used exactly the bytes that it was given, and is where a writer begins.
 pub fn Reader.is_at_end(self) -> Bool {
+  claim result == (@stream() == empty_stream())
+
   @unread == 0 and @first == lowest_state and @second == lowest_state
 }
