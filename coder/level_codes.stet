@@ -1,6 +1,6 @@
 // Codes a row's levels, exactly, by how far each one misses its prediction.
 
-import ./entropy { BitCount, Malformed, Model, Reader, Writer }
+import ./entropy { BitCount, Malformed, Model, Reader, Span, Writer, bits_span, past }
 import ./jumps { Cell }
 import ./prediction { Neighbors, Prediction, Reach, Roughness, Sample, predict }
 
@@ -18,18 +18,101 @@ type Number = Int where 0 <= it < 1 << (4 * max_digits)
 // A number is written as how many hex digits it has, and then those digits, highest first.
 type NumberModels { count: Model = Model(), digits: [Model; max_digits] = [Model(); max_digits] }
 
+inline fn digit_count(number: Number) -> Int {
+  claim 0 <= result <= max_digits and number >> (4 * result) == 0
+
+  (u64(number).bit_width() + 3) / 4
+}
+
+// Some spans, and the odds after them.
+pub spec data Coded<Models: Exact> { spans: List<Span>, models: Models }
+
+// A number's lowest `count` digits.
+spec fn coded_digits(models: NumberModels, number: Number, count: Int) -> Coded<NumberModels> {
+  require count <= max_digits
+
+  if count <= 0 { return Coded { spans: [], models } }
+  digit = (number >> (4 * (count - 1))) & 15
+  var next = models
+  next.digits[count - 1] = models.digits[count - 1].taught(digit)
+  rest = coded_digits(next, number, count - 1)
+  Coded { spans: [models.digits[count - 1].span(digit)] + rest.spans, models: rest.models }
+}
+
+spec fn coded_number(models: NumberModels, number: Number) -> Coded<NumberModels> {
+  count = digit_count(number)
+  rest = coded_digits(NumberModels { ..models, count: models.count.taught(count) }, number, count)
+  Coded { spans: [models.count.span(count)] + rest.spans, models: rest.models }
+}
+
 inline fn put_number(edit writer: Writer, edit models: NumberModels, number: Number) {
-  count = (u64(number).bit_width() + 3) / 4
+  spec whole = coded_number(old models, number)
+  claim writer.spans == old writer.spans + whole.spans and models == whole.models
+
+  count = digit_count(number)
   writer.put(edit models.count, count)
-  for i in reverse 0..count { writer.put(edit models.digits[i], (number >> (4 * i)) & 15) }
+  for i in reverse 0..count {
+    spec rest = coded_digits(models, number, i)
+
+    invariant writer.spans + rest.spans == old writer.spans + whole.spans
+    invariant rest.models == whole.models
+
+    writer.put(edit models.digits[i], (number >> (4 * i)) & 15)
+  }
 }
 
 inline fn get_number(edit reader: Reader, edit models: NumberModels) -> Number {
+  claim every written: Number {
+    whole = coded_number(old models, written)
+    after = past((old reader).stream(), whole.spans)
+    if after is not none {
+      succeeds and result == written and models == whole.models and reader.stream() == after
+    }
+  }
+
   count = reader.get(edit models.count)
   if count > max_digits { fail Malformed {} }
   var number = 0
-  for i in reverse 0..count { number |= reader.get(edit models.digits[i]) << (4 * i) }
+  for i in reverse 0..count {
+    invariant every written: Number {
+      whole = coded_number(old models, written)
+      after = past((old reader).stream(), whole.spans)
+      rest = coded_digits(models, written, i)
+      if after is not none {
+        number == high_digits(written, i)
+          and rest.models == whole.models
+          and past(reader.stream(), rest.spans) == after
+      }
+    }
+
+    prove every written: Number {
+      high_digits(written, i)
+        == high_digits(written, i + 1) | (((written >> (4 * i)) & 15) << (4 * i))
+    } by {
+      next_digit(written, i)
+    }
+
+    number |= reader.get(edit models.digits[i]) << (4 * i)
+  }
+
   number
+}
+
+// A number without its lowest `count` digits.
+spec fn high_digits(number: Number, count: Int) -> Int {
+  opaque
+
+  require 0 <= count <= max_digits
+
+  (number >> (4 * count)) << (4 * count)
+}
+
+proof fn next_digit(number: Number, i: Int) {
+  require 0 <= i < max_digits
+  claim high_digits(number, i)
+      == high_digits(number, i + 1) | (((number >> (4 * i)) & 15) << (4 * i)) by {
+    cases i
+  }
 }
 
 // A miss's odds depend on the roughness, and on which quarter of a level the prediction is in.
@@ -57,9 +140,110 @@ inline fn roughness_after(expected: Prediction, miss: Size) -> Roughness {
 type Difference = Int where -(1 << 56) <= it <= 1 << 56
 
 // The differences 0, -1, 1, -2, 2… are the misses 0, 1, 2, 3, 4…
-inline fn miss_of(difference: Difference) -> Int { (difference * 2) ^ (difference >> 63) }
+inline fn miss_of(difference: Difference) -> Int {
+  claim result == if difference < 0 { -2 * difference - 1 } else { 2 * difference }
 
-inline fn difference_of(miss: Size) -> Difference { (miss >> 1) ^ -(miss & 1) }
+  (difference * 2) ^ (difference >> 63)
+}
+
+inline fn difference_of(miss: Size) -> Difference {
+  claim result == if miss % 2 == 0 { miss / 2 } else { -(miss + 1) / 2 }
+
+  (miss >> 1) ^ -(miss & 1)
+}
+
+// The sample that a cell leaves for its neighbors.
+spec fn sample_of(prediction: Prediction?, level: u32) -> Sample {
+  expected = prediction else return Sample { level, roughness: first_roughness }
+  Sample { level, roughness: roughness_after(expected, miss_of(level - nearest_level(expected))) }
+}
+
+spec fn coded_level(
+  models: LevelModels,
+  prediction: Prediction?,
+  level: u32,
+) -> Coded<LevelModels> {
+  expected = prediction else {
+    number = coded_number(models.starts, level)
+    return Coded { spans: number.spans, models: LevelModels { ..models, starts: number.models } }
+  }
+
+  miss = miss_of(level - nearest_level(expected))
+  noise_bits = noise_bits_of(expected)
+  high = miss >> noise_bits
+  model = models.misses[model_index(expected)]
+  excess = if high >= escape {
+    coded_number(models.escapes, high - escape)
+  } else {
+    Coded { spans: [], models: models.escapes }
+  }
+
+  noise: List<Span> = if noise_bits > 0 { [bits_span(miss, noise_bits)] } else { [] }
+  var next = LevelModels { ..models, escapes: excess.models }
+  next.misses[model_index(expected)] = model.taught(min(high, escape))
+  Coded { spans: [model.span(min(high, escape))] + excess.spans + noise, models: next }
+}
+
+inline fn put_level(
+  edit writer: Writer,
+  edit models: LevelModels,
+  prediction: Prediction?,
+  level: u32,
+) -> Sample {
+  spec whole = coded_level(old models, prediction, level)
+  claim writer.spans == old writer.spans + whole.spans and models == whole.models
+  claim result == sample_of(prediction, level)
+
+  expected = prediction else {
+    put_number(edit writer, edit models.starts, level)
+    return Sample { level, roughness: first_roughness }
+  }
+
+  miss = miss_of(level - nearest_level(expected))
+  noise_bits = noise_bits_of(expected)
+  high = miss >> noise_bits
+  writer.put(edit models.misses[model_index(expected)], min(high, escape))
+  if high >= escape { put_number(edit writer, edit models.escapes, high - escape) }
+
+  if noise_bits > 0 { writer.put_bits(miss, noise_bits) }
+  Sample { level, roughness: roughness_after(expected, miss) }
+}
+
+inline fn get_level(
+  edit reader: Reader,
+  edit models: LevelModels,
+  prediction: Prediction?,
+) -> Sample {
+  claim every written: u32 {
+    whole = coded_level(old models, prediction, written)
+    after = past((old reader).stream(), whole.spans)
+    if written > 0 and after is not none {
+      succeeds
+        and result == sample_of(prediction, written)
+        and models == whole.models
+        and reader.stream() == after
+    }
+  }
+
+  expected = prediction else {
+    level = checked_level(get_number(edit reader, edit models.starts))
+    return Sample { level, roughness: first_roughness }
+  }
+
+  var miss: Size = reader.get(edit models.misses[model_index(expected)])
+  if miss == escape { miss += get_number(edit reader, edit models.escapes) }
+
+  noise_bits = noise_bits_of(expected)
+  if noise_bits > 0 { miss = (miss << noise_bits) + reader.get_bits(noise_bits) }
+  prove every written: u32 {
+    if past((old reader).stream(), coded_level(old models, prediction, written).spans) is not none {
+      miss == miss_of(written - nearest_level(expected))
+    }
+  }
+
+  level = checked_level(nearest_level(expected) + difference_of(miss))
+  Sample { level, roughness: roughness_after(expected, miss) }
+}
 
 // Has `code` write or read each cell that returned, from left to right.
 inline fn each_return<E>(
@@ -114,20 +298,7 @@ pub simd fn write_levels(
   require levels.size == row.size
 
   each_return(above, cells, reaches, edit row, (x, prediction) => {
-    level = levels[x]
-    expected = prediction else {
-      put_number(edit writer, edit models.starts, level)
-      return Sample { level, roughness: first_roughness }
-    }
-
-    miss = miss_of(level - nearest_level(expected))
-    noise_bits = noise_bits_of(expected)
-    high = miss >> noise_bits
-    writer.put(edit models.misses[model_index(expected)], min(high, escape))
-    if high >= escape { put_number(edit writer, edit models.escapes, high - escape) }
-
-    if noise_bits > 0 { writer.put_bits(miss, noise_bits) }
-    Sample { level, roughness: roughness_after(expected, miss) }
+    put_level(edit writer, edit models, prediction, levels[x])
   })
 }
 
@@ -142,18 +313,7 @@ pub simd fn read_levels(
   require above.size == row.size, cells.size == row.size, reaches.size == row.size
 
   each_return(above, cells, reaches, edit row, (_, prediction) => {
-    expected = prediction else {
-      level = checked_level(get_number(edit reader, edit models.starts))
-      return Sample { level, roughness: first_roughness }
-    }
-
-    var miss: Size = reader.get(edit models.misses[model_index(expected)])
-    if miss == escape { miss += get_number(edit reader, edit models.escapes) }
-
-    noise_bits = noise_bits_of(expected)
-    if noise_bits > 0 { miss = (miss << noise_bits) + reader.get_bits(noise_bits) }
-    level = checked_level(nearest_level(expected) + difference_of(miss))
-    Sample { level, roughness: roughness_after(expected, miss) }
+    get_level(edit reader, edit models, prediction)
   })
 }
 
