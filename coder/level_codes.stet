@@ -2,7 +2,7 @@
 
 import ./entropy { BitCount, Malformed, Model, Reader, Span, Writer, bits_span, past }
 import ./jumps { Cell }
-import ./prediction { Neighbors, Prediction, Reach, Roughness, Sample, predict }
+import ./prediction { Neighbors, Prediction, Reach, Roughness, Sample, predict, reaches_fit }
 
 // This symbol says that a miss is too large for the others, and that a number follows.
 const escape = 15
@@ -245,18 +245,62 @@ inline fn get_level(
   Sample { level, roughness: roughness_after(expected, miss) }
 }
 
+// All that a row's levels are coded from.
+pub spec data LevelRow {
+  above: List<Sample>,
+  cells: List<Cell>,
+  reaches: List<Reach>,
+  levels: List<u32>,
+} where above.size == cells.size and reaches.size == cells.size and levels.size == cells.size
+
+// Cell x is predicted by its own reach, from the cells that really are beside it.
+pub spec fn LevelRow.prediction(self, x: Int) -> Prediction? {
+  require 0 <= x < @cells.size
+  decreases (x, 0)
+
+  near = Neighbors {
+    left: if x > 0 { @sample(x - 1) } else { Sample {} },
+    above_left: @above.get(x - 1) else Sample {},
+    above: @above[x],
+    above_right: @above.get(x + 1) else Sample {},
+  }
+
+  predict(@reaches[x], near)
+}
+
+pub spec fn LevelRow.sample(self, x: Int) -> Sample {
+  require 0 <= x < @cells.size
+  decreases (x, 1)
+
+  if @cells[x] == :missing { Sample {} } else { sample_of(@prediction(x), @levels[x]) }
+}
+
+// The levels from `x` to the row's end.
+pub spec fn LevelRow.coded(self, models: LevelModels, x: Int) -> Coded<LevelModels> {
+  require 0 <= x
+  decreases @cells.size - x
+
+  if x >= @cells.size { return Coded { spans: [], models } }
+  if @cells[x] == :missing { return @coded(models, x + 1) }
+  first = coded_level(models, @prediction(x), @levels[x])
+  rest = @coded(first.models, x + 1)
+  Coded { spans: first.spans + rest.spans, models: rest.models }
+}
+
 // Has `code` write or read each cell that returned, from left to right.
 inline fn each_return<E>(
   above: [Sample],
   cells: [Cell],
   reaches: [Reach],
   edit row: [Sample],
-  code: fn(Size, Prediction?) -> Sample fails E,
+  code: fn(Int, Prediction?) -> Sample fails E,
 ) fails E {
   require above.size == row.size, cells.size == row.size, reaches.size == row.size
 
   var left = Sample {}, x = 0
   while x < row.size {
+    invariant x == 0 or left == row[x - 1]
+
     // At the row's ends, the reach leaves out the neighbors that these indexes stand in for.
     around = neighbors(left, above, max(x - 1, 0), x, min(x + 1, above.size - 1))
     left = if cells[x] == :missing { Sample {} } else { code(x, predict(reaches[x], around)) }
@@ -265,6 +309,8 @@ inline fn each_return<E>(
 
     // Nearly every cell is in the middle of a surface, so those have a loop with less to decide.
     while x + 1 < row.size and reaches[x] == :full {
+      invariant x > 0 and left == row[x - 1]
+
       left = code(x, predict(:full, neighbors(left, above, x - 1, x, x + 1)))
       row[x] = left
       x += 1
@@ -296,10 +342,26 @@ pub simd fn write_levels(
 ) {
   require above.size == row.size, cells.size == row.size, reaches.size == row.size
   require levels.size == row.size
+  proved require reaches_fit(cells, reaches)
+  spec input = LevelRow { above, cells, reaches, levels }
+  spec whole = input.coded(old models, 0)
+  claim writer.spans == old writer.spans + whole.spans and models == whole.models
+  claim every x in 0..row.size { row[x] == input.sample(x) }
 
   each_return(above, cells, reaches, edit row, (x, prediction) => {
+    invariant writer.spans + input.coded(models, x).spans == old writer.spans + whole.spans
+    invariant input.coded(models, x).models == whole.models
+    invariant every done in 0..x { row[done] == input.sample(done) }
+
+    prove prediction == input.prediction(x)
     put_level(edit writer, edit models, prediction, levels[x])
   })
+}
+
+// There's a level for each cell, and it's 0 just where the cell is missing.
+pub spec fn levels_fit(cells: [Cell], levels: [u32]) -> Bool {
+  levels.size == cells.size
+    and every x in 0..cells.size { (levels[x] == 0) == (cells[x] == :missing) }
 }
 
 pub simd fn read_levels(
@@ -311,8 +373,36 @@ pub simd fn read_levels(
   edit row: [Sample],
 ) {
   require above.size == row.size, cells.size == row.size, reaches.size == row.size
+  proved require reaches_fit(cells, reaches)
+  claim every levels: List<u32> {
+    if levels_fit(cells, levels) {
+      input = LevelRow { above, cells, reaches, levels }
+      whole = input.coded(old models, 0)
+      after = past((old reader).stream(), whole.spans)
+      if after is not none {
+        succeeds
+          and models == whole.models
+          and reader.stream() == after
+          and every x in 0..row.size { row[x] == input.sample(x) }
+      }
+    }
+  }
 
-  each_return(above, cells, reaches, edit row, (_, prediction) => {
+  each_return(above, cells, reaches, edit row, (x, prediction) => {
+    invariant every levels: List<u32> {
+      if levels_fit(cells, levels) {
+        input = LevelRow { above, cells, reaches, levels }
+        whole = input.coded(old models, 0)
+        after = past((old reader).stream(), whole.spans)
+        rest = input.coded(models, x)
+        if after is not none {
+          rest.models == whole.models
+            and past(reader.stream(), rest.spans) == after
+            and every done in 0..x { row[done] == input.sample(done) }
+        }
+      }
+    }
+
     get_level(edit reader, edit models, prediction)
   })
 }

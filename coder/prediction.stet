@@ -51,9 +51,19 @@ inline fn reach_at(above: Outline, row: Outline, x: Size) -> Reach {
   }
 }
 
+// No reach goes off the grid, and a cell with no return reaches nothing.
+pub spec fn reaches_fit(cells: [Cell], reaches: [Reach]) -> Bool {
+  cells.size == reaches.size and every x in 0..reaches.size {
+    (x > 0 or reaches[x] is :nothing | :above)
+      and (x + 1 < reaches.size or reaches[x] is not :full)
+      and (cells[x] is not :missing or reaches[x] is :nothing)
+  }
+}
+
 pub simd fn find_reaches(above: Outline, row: Outline, edit reaches: [Reach]) {
   require reaches.size > 0, above.cells.size == reaches.size, row.cells.size == reaches.size
   claim every x in 0..reaches.size { reaches[x] == reach_at(above, row, x) }
+  claim reaches_fit(row.cells, reaches)
 
   // The ends are done apart, so that the loop has no tests for them and can be vectorized.
   last = reaches.size - 1
