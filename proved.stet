@@ -1,27 +1,14 @@
 // The rules about rounding, stated for the calls that the encoder and the decoder make. Between
 // those calls the levels are packed into bytes, and it's only tested that they come back unchanged.
 
-import ./coder/rounding { Rounder, is_excavated, mark_excavations }
-import ./coder/settings { Allowance, Settings }
-
-spec fn is_within(error: Int, allowance: Allowance, distance: Int) -> Bool {
-  error.abs() * 1_000_000 <= allowance.fixed * 1_000_000 + distance * allowance.ppm
-}
+import ./coder/rounding { Rounder, mark_excavations }
+import ./coder/rules { is_row_kept, is_within }
+import ./coder/settings { Settings }
 
 // Returns a row as the decoder would restore it.
 pub fn rounded_row(settings: Settings, row: Size, scanned: [u32]) -> List<u32>? {
   require scanned.size == settings.columns, settings.find_stray_excavation() is none
-  claim result is some(restored) and restored.size == scanned.size
-  claim if result is some(restored) {
-    every x in 0..scanned.size {
-      error = restored[x] - scanned[x]
-      (restored[x] == 0) == (scanned[x] == 0)
-        and is_within(error, settings.tolerance, scanned[x])
-        and is_within(4 * error, settings.jump, scanned[x])
-        and (not is_excavated(settings.excavations, row, x)
-          or is_within(error, settings.excavation_tolerance, scanned[x]))
-    }
-  }
+  claim result is some(restored) and is_row_kept(settings, row, scanned, restored)
 
   var excavated = List.filled(scanned.size, false), levels = List.filled(scanned.size, u32(0))
   mark_excavations(settings, row, edit excavated)

@@ -1,5 +1,6 @@
 // Separates surfaces, by marking each edge between two cells where the distance jumps.
 
+import ./rules { are_a_jump_apart, is_row_marked }
 import ./settings { Allowance, million, no_return }
 
 // What a cell holds. A jump is marked on the later of its two cells, so it's either on the edge to
@@ -9,10 +10,6 @@ pub type Cell = missing | continuous | jump_left | jump_above | jump_both
 pub inline fn Cell.has_jump_left(self) -> Bool { (self == :jump_left) | (self == :jump_both) }
 
 pub inline fn Cell.has_jump_above(self) -> Bool { (self == :jump_above) | (self == :jump_both) }
-
-spec fn are_a_jump_apart(a: u32, b: u32, jump: Allowance) -> Bool {
-  a != no_return and b != no_return and (Int(a) - b).abs() > jump.at(max(a, b))
-}
 
 // This multiplies where `Allowance.at` divides, and has no branches, so that it can be vectorized.
 inline fn is_jump(a: u32, b: u32, jump: Allowance) -> Bool {
@@ -40,16 +37,10 @@ inline fn classify(here: u32, left: u32, above: u32, jump: Allowance) -> Cell {
   }
 }
 
-spec fn is_marked_right(above: [u32], row: [u32], jump: Allowance, x: Int, cell: Cell) -> Bool {
-  (cell is :missing) == (row[x] == no_return)
-    and (cell is :jump_left | :jump_both) == (x > 0 and are_a_jump_apart(row[x], row[x - 1], jump))
-    and (cell is :jump_above | :jump_both) == are_a_jump_apart(row[x], above[x], jump)
-}
-
 // Takes true distances. Above the first row, nothing has returned.
 pub simd fn mark_jumps(above: [u32], row: [u32], jump: Allowance, edit cells: [Cell]) {
   require row.size > 0, above.size == row.size, cells.size == row.size
-  claim every x in 0..row.size { is_marked_right(above, row, jump, x, cells[x]) }
+  claim is_row_marked(above, row, jump, cells)
 
   cells[0] = classify(row[0], no_return, above[0], jump)
   for x in 1..row.size { cells[x] = classify(row[x], row[x - 1], above[x], jump) }

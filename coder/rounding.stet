@@ -1,13 +1,8 @@
 // Rounds whole rows, on a finer ladder inside the excavations.
 
 import ./ladder { Ladder, Limits }
-import ./settings { Area, Settings, no_return }
-
-pub spec fn is_excavated(areas: [Area], row: Int, column: Int) -> Bool {
-  areas.any(
-    area => 0 <= row - area.first_row < area.rows and 0 <= column - area.first_column < area.columns
-  )
-}
+import ./rules { is_excavated, is_kept }
+import ./settings { Settings, no_return }
 
 // Sets each column's flag to whether that cell of the row is in an excavation.
 pub fn mark_excavations(settings: Settings, row: Size, edit excavated: [Bool]) {
@@ -23,7 +18,15 @@ pub fn mark_excavations(settings: Settings, row: Size, edit excavated: [Bool]) {
 
 pub type Rounder { general: Ladder, excavation: Ladder }
 
+pub spec fn Rounder.is_for(self, settings: Settings) -> Bool {
+  Settings { tolerance, excavation_tolerance, jump, .. } = settings
+  @general.limits == Limits { tolerance, other_tolerance: tolerance, jump }
+    and @excavation.limits == Limits { tolerance, other_tolerance: excavation_tolerance, jump }
+}
+
 pub fn Rounder.new(settings: Settings) -> Rounder {
+  claim result.is_for(settings)
+
   limits = Limits {
     tolerance: settings.tolerance,
     other_tolerance: settings.tolerance,
@@ -54,9 +57,30 @@ fn run_end(flags: [Bool], start: Size) -> Size {
   flags.size
 }
 
-spec fn Rounder.is_rounded(self, distance: u32, in_excavation: Bool, level: u32) -> Bool {
-  ladder = @ladder(in_excavation)
-  ladder.limits.accept(distance, ladder.restored(level))
+// What a level stands for, if anything.
+pub spec fn Rounder.restored(self, level: u32, in_excavation: Bool) -> u32? {
+  @ladder(in_excavation).restored(level)
+}
+
+pub spec fn Rounder.is_rounded(self, distance: u32, in_excavation: Bool, level: u32) -> Bool {
+  @ladder(in_excavation).limits.accept(distance, @restored(level, in_excavation))
+}
+
+pub proof fn rounding_keeps_the_rules(
+  rounder: Rounder,
+  settings: Settings,
+  y: Int,
+  x: Int,
+  distance: u32,
+  level: u32,
+) {
+  spec in_excavation = is_excavated(settings.excavations, y, x)
+
+  require rounder.is_for(settings), rounder.is_rounded(distance, in_excavation, level)
+
+  claim rounder.restored(level, in_excavation) is some(back)
+    and is_kept(settings, y, x, distance, back)
+  claim (level == 0) == (distance == no_return)
 }
 
 pub simd fn Rounder.round(self, distances: [u32], excavated: [Bool], edit levels: [u32]) {
@@ -76,9 +100,9 @@ pub simd fn Rounder.restore(self, levels: [u32], excavated: [Bool]) -> List<u32>
   require excavated.size == levels.size
   claim if result is some(distances) {
     distances.size == levels.size
-      and every x in 0..levels.size { @ladder(excavated[x]).restored(levels[x]) == distances[x] }
+      and every x in 0..levels.size { @restored(levels[x], excavated[x]) == distances[x] }
   } else {
-    any x in 0..levels.size { @ladder(excavated[x]).restored(levels[x]) is none }
+    any x in 0..levels.size { @restored(levels[x], excavated[x]) is none }
   }
 
   var distances = List.filled(levels.size, no_return), start: Size = 0
