@@ -68,6 +68,7 @@ spec fn coded_mixture(
 ) -> CodedCells {
   require 0 <= x, end <= row.size, above.size == row.size
   decreases end - x
+  claim result.spans.size == max(end - x, 0)
 
   if x >= end { return CodedCells { spans: [], models } }
   left = if x > 0 { Int(row[x - 1]) } else { 0 }
@@ -107,6 +108,7 @@ spec fn coded_groups(
 ) -> CodedCells {
   require 0 <= start, above.size == row.size
   decreases row.size - start
+  claim result.spans.size <= 2 * max(row.size - start, 0)
 
   if start >= row.size { return CodedCells { spans: [], models } }
   first = coded_group(models, above, row, start, previous)

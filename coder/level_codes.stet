@@ -30,6 +30,7 @@ pub spec data Coded<Models: Exact> { spans: List<Span>, models: Models }
 // A number's lowest `count` digits.
 spec fn coded_digits(models: NumberModels, number: Number, count: Int) -> Coded<NumberModels> {
   require count <= max_digits
+  claim result.spans.size == max(count, 0)
 
   if count <= 0 { return Coded { spans: [], models } }
   digit = (number >> (4 * (count - 1))) & 15
@@ -279,6 +280,7 @@ pub spec fn LevelRow.sample(self, x: Int) -> Sample {
 pub spec fn LevelRow.coded(self, models: LevelModels, x: Int) -> Coded<LevelModels> {
   require 0 <= x
   decreases @cells.size - x
+  claim result.spans.size <= 12 * max(@cells.size - x, 0)
 
   if x >= @cells.size { return Coded { spans: [], models } }
   if @cells[x] == :missing { return @coded(models, x + 1) }

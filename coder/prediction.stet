@@ -33,7 +33,7 @@ inline fn joins_above(above: Outline, row: Outline, x: Size) -> Bool {
 // and `full` adds above_right.
 pub type Reach = nothing | left | above | both | square | full
 
-inline fn reach_at(above: Outline, row: Outline, x: Size) -> Reach {
+pub inline fn reach_at(above: Outline, row: Outline, x: Size) -> Reach {
   require x < row.cells.size, above.cells.size == row.cells.size
 
   has_left = x > 0 and joins_left(row, x)

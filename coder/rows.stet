@@ -1,11 +1,14 @@
 // Turns each row into bytes and back. Only the row and the one above it are ever held.
 
-import ./cell_codes { CellModels, read_cells, write_cells }
-import ./entropy { Malformed, Reader, Writer }
+part history
+
+import ./cell_codes { CellModels, coded_cells, read_cells, write_cells }
+import ./entropy { Malformed, Reader, Writer, empty_stream, past, stream_of }
 import ./jumps { Cell, mark_jumps }
-import ./level_codes { LevelModels, read_levels, write_levels }
-import ./prediction { Outline, Reach, Sample, find_reaches }
-import ./rounding { Rounder, mark_excavations }
+import ./level_codes { LevelModels, LevelRow, levels_fit, read_levels, write_levels }
+import ./prediction { Outline, Reach, Sample, find_reaches, reach_at }
+import ./rounding { Rounder, mark_excavations, rounding_keeps_the_rules }
+import ./rules { is_excavated, is_kept, is_row_kept, is_row_marked }
 import ./settings { Columns, Settings, no_return }
 
 // A restored row. `cells` says where the jumps are, so that a mesh needn't bridge them.
@@ -28,13 +31,14 @@ type Context {
   cell_models: CellModels,
   level_models: LevelModels,
 }
-  claim @settings.find_stray_excavation() is none
+  claim @settings.find_stray_excavation() is none and @rounder.is_for(@settings)
   claim @outline.cells.size == @settings.columns and @outline_above.cells.size == @settings.columns
   claim @samples.size == @settings.columns and @samples_above.size == @settings.columns
   claim @reaches.size == @settings.columns
 
 fn Context.new(take settings: Settings) -> Context {
   proved require settings.find_stray_excavation() is none
+  claim result.settings == settings and result.rows_begun == 0
 
   columns = settings.columns
   Context {
@@ -65,26 +69,43 @@ pub type RowEncoder {
   distances_above: List<u32>,
   levels: List<u32>,
   writer: Writer,
+  pub readonly history: ProofOnly<History>,
 }
   claim @distances_above.size == @context.settings.columns
     and @levels.size == @context.settings.columns
+  claim @writer.spans.is_empty()
+  claim @history.is_valid()
+  claim @context == @history.context_before(@history.rows.size)
+  claim @distances_above == @history.above(@history.rows.size)
 
 pub fn RowEncoder.new(take settings: Settings) -> RowEncoder {
   proved require settings.find_stray_excavation() is none
+  claim result.history.settings == settings and result.history.rows.is_empty()
 
   columns = settings.columns
+  context = Context(settings)
   RowEncoder {
-    context: Context(settings),
+    history: proof_only(History { settings: context.settings, start: context, rows: [] }),
+    context,
     distances_above: List.filled(columns, no_return),
     levels: List.filled(columns, u32(0)),
     writer: Writer(),
   }
 }
 
-pub fn RowEncoder.columns(self) -> Columns { @context.settings.columns }
+pub fn RowEncoder.columns(self) -> Columns {
+  claim result == @history.settings.columns
+
+  @context.settings.columns
+}
 
 pub fn RowEncoder.encode(edit self, distances: [u32]) -> List<u8> {
   require distances.size == @columns()
+  claim @history.settings == old @history.settings
+  claim @history.rows.last() is some(row)
+    and @history.rows == old @history.rows + [row]
+    and row.scanned == distances
+    and row.bytes == result
 
   edit context = @context
   context.begin_row()
@@ -110,13 +131,27 @@ pub fn RowEncoder.encode(edit self, distances: [u32]) -> List<u8> {
     edit context.samples,
   )
 
-  @writer.flush()
+  bytes = @writer.flush()
+  spec row = CodedRow { scanned: distances, bytes, levels: @levels, context: @context }
+  spec y = @history.rows.size
+  prove every x in 0..distances.size { (@levels[x] == 0) == (distances[x] == 0) } by {
+    rounding_keeps_the_rules(@context.rounder, @context.settings, y, x, distances[x], @levels[x])
+  }
+
+  prove row.is_true(y, @history.above(y))
+  prove row.follows(old @context)
+  prove 0 < bytes.size <= max_row_size(@context.settings.columns)
+  @history = proof_only(History { ..@history, rows: @history.rows + [row] })
+  bytes
 }
 
 pub type RowDecoder { context: Context }
 
 pub fn RowDecoder.new(take settings: Settings) -> RowDecoder {
   proved require settings.find_stray_excavation() is none
+  claim every history: History {
+    if history.is_valid() and history.settings == settings { result.is_before(history, 0) }
+  }
 
   RowDecoder { context: Context(settings) }
 }
@@ -125,29 +160,63 @@ pub fn RowDecoder.settings(self) -> read Settings { @context.settings }
 
 // After a failure, no later row can be trusted.
 pub fn RowDecoder.decode(edit self, bytes: [u8]) -> Row fails Malformed {
-  var reader = Reader.of(bytes) else fail Malformed {}
+  spec y = (old self).rows_read()
+  claim every history: History {
+    if (old self).is_before(history, y)
+        and history.rows.get(y) is some(row)
+        and row.bytes == bytes {
+      succeeds and history.is_restored(y, result) and @is_before(history, y + 1)
+    }
+  }
+
   edit context = @context
-  context.begin_row()
+  levels = context.read(bytes)
+  distances = context.rounder.restore(levels, context.outline.excavated) else fail Malformed {}
+  prove every history: History {
+    if (old self).is_before(history, y)
+        and history.rows.get(y) is some(row)
+        and row.bytes == bytes {
+      every x in 0..distances.size {
+        is_kept(history.settings, y, x, row.scanned[x], distances[x])
+      }
+    }
+  }
 
-  read_cells(
-    edit reader,
-    edit context.cell_models,
-    context.outline_above.cells,
-    edit context.outline.cells,
-  )
+  Row { distances, cells: context.outline.cells }
+}
 
-  find_reaches(context.outline_above, context.outline, edit context.reaches)
+// Moves on to the next row, and returns its levels.
+fn Context.read(edit self, bytes: [u8]) -> List<u32> fails Malformed {
+  claim if succeeds { result.size == @settings.columns }
+  claim every row: CodedRow {
+    if row.bytes == bytes and row.follows(old self) {
+      succeeds and self == row.context and result == row.levels
+    }
+  }
+
+  var reader = Reader.of(bytes) else fail Malformed {}
+  @begin_row()
+
+  read_cells(edit reader, edit @cell_models, @outline_above.cells, edit @outline.cells)
+  prove every row: CodedRow {
+    if row.bytes == bytes and row.follows(old self) {
+      @outline == row.context.outline and @cell_models == row.context.cell_models
+    }
+  }
+
+  find_reaches(@outline_above, @outline, edit @reaches)
+  prove every row: CodedRow {
+    if row.bytes == bytes and row.follows(old self) { @reaches == row.context.reaches }
+  }
+
   read_levels(
     edit reader,
-    edit context.level_models,
-    context.samples_above,
-    context.outline.cells,
-    context.reaches,
-    edit context.samples,
+    edit @level_models,
+    @samples_above,
+    @outline.cells,
+    @reaches,
+    edit @samples,
   )
   if not reader.is_at_end() { fail Malformed {} }
-
-  levels = context.samples.map(sample => sample.level)
-  distances = context.rounder.restore(levels, context.outline.excavated) else fail Malformed {}
-  Row { distances, cells: context.outline.cells }
+  @samples.map(sample => sample.level)
 }
