@@ -6,6 +6,7 @@
 
 import crc
 import leb128
+import ./arrival { agrees }
 
 const magic: [u8] = "CAVE"
 const version: u8 = 1
@@ -34,32 +35,111 @@ pub DecodeError is Shown {
   }
 }
 
+// ## What's written
+
+spec fn signature() -> List<u8> { magic + [version] }
+
 // The running checksum leaves out the earlier checksums. A CRC that's fed its own value always
 // comes to the same number, and would forget all that came before.
-pub type FrameWriter { checksum: u32, ready: List<u8> }
+spec fn checksum_after(checksum: u32, payload: [u8]) -> u32 {
+  crc.crc32c_of(checksum, leb128.encoding(payload.size) + payload)
+}
 
-pub fn FrameWriter.new() -> FrameWriter { FrameWriter { checksum: 0, ready: magic + [version] } }
+spec fn frame_bytes(checksum: u32, payload: [u8]) -> List<u8> {
+  sum = checksum_after(checksum, payload)
+  leb128.encoding(payload.size)
+    + (payload + [u8.wrap(sum), u8.wrap(sum >> 8), u8.wrap(sum >> 16), u8.wrap(sum >> 24)])
+}
+
+spec fn frames_bytes(checksum: u32, payloads: [List<u8>]) -> List<u8> {
+  first = payloads.first() else return []
+  frame_bytes(checksum, first) + frames_bytes(checksum_after(checksum, first), payloads[1..])
+}
+
+spec fn checksum_after_all(checksum: u32, payloads: [List<u8>]) -> u32 {
+  first = payloads.first() else return checksum
+  checksum_after_all(checksum_after(checksum, first), payloads[1..])
+}
+
+pub spec fn file_bytes(payloads: [List<u8>]) -> List<u8> { signature() + frames_bytes(0, payloads) }
+
+proof fn one_more_frame(checksum: u32, payloads: [List<u8>], last: [u8]) {
+  spec before = checksum_after_all(checksum, payloads)
+  claim frames_bytes(checksum, payloads + [last])
+    == frames_bytes(checksum, payloads) + frame_bytes(before, last)
+  claim checksum_after_all(checksum, payloads + [last]) == checksum_after(before, last)
+
+  if payloads.first() is some(first) {
+    one_more_frame(checksum_after(checksum, first), payloads[1..], last)
+  }
+}
+
+// ## Writing
+
+// `payloads` are all that have been put, and `taken` is all that `take_ready` has returned.
+pub type FrameWriter {
+  checksum: u32,
+  ready: List<u8>,
+  pub readonly payloads: ProofOnly<List<List<u8>>> = proof_only([]),
+  pub readonly taken: ProofOnly<List<u8>> = proof_only([]),
+}
+  claim @taken + @ready == file_bytes(@payloads) and @checksum == checksum_after_all(0, @payloads)
+
+pub fn FrameWriter.new() -> FrameWriter {
+  claim result.payloads.is_empty() and result.taken.is_empty()
+
+  FrameWriter { checksum: 0, ready: magic + [version] }
+}
 
 pub fn FrameWriter.put(edit self, payload: [u8]) {
+  claim @payloads == old @payloads + [payload] and @taken == old @taken
+
   start = @ready.size
   leb128.put(edit @ready, u64(payload.size))
   @ready.extend(payload)
   @checksum = crc.crc32c(@checksum, @ready[start..])
   @ready.put_le32(@checksum)
+  proof one_more_frame(0, @payloads, payload)
+  @payloads = proof_only(@payloads + [payload])
 }
 
 // Returns the file's next bytes.
-pub fn FrameWriter.take_ready(edit self) -> List<u8> { replace(edit @ready, []) }
+pub fn FrameWriter.take_ready(edit self) -> List<u8> {
+  claim @payloads == old @payloads and @taken == old @taken + result
+  claim @taken == file_bytes(@payloads)
+
+  @taken = proof_only(@taken + @ready)
+  replace(edit @ready, [])
+}
+
+// ## Reading
 
 // `buffer[used..]` hasn't been read, and starts `offset` bytes into the file.
 pub type FrameReader { buffer: List<u8>, used: Size, pub readonly offset: Int, checksum: u32 }
   where used <= buffer.size
+  claim @offset >= 0
+
+pub spec fn FrameReader.unread(self) -> List<u8> { @buffer[@used..] }
+
+// Whether these are the file's remaining frames, given the bytes that have yet to be pushed.
+pub spec fn FrameReader.awaits(self, payloads: [List<u8>], to_come: [u8]) -> Bool {
+  start: List<u8> = if @offset == 0 { signature() } else { [] }
+  @unread() + to_come == start + frames_bytes(@checksum, payloads)
+}
 
 pub fn FrameReader.new() -> FrameReader {
+  claim result.unread().is_empty() and result.offset == 0 and result.checksum == 0
+
   FrameReader { buffer: [], used: 0, offset: 0, checksum: 0 }
 }
 
 pub fn FrameReader.push(edit self, bytes: [u8]) {
+  claim @unread() == (old self).unread() + bytes
+  claim @offset == old @offset and @checksum == old @checksum
+
+  // Bytes that have been read are never most of what's held.
+  claim @buffer.size <= 2 * @unread().size
+
   // Waiting until half is used keeps the moving linear, however far the caller pushes ahead.
   if 2 * @used >= @buffer.size { @buffer.remove_range(0, replace(edit @used, 0)) }
   @buffer.extend(bytes)
@@ -69,12 +149,71 @@ pub fn FrameReader.has_unread_bytes(self) -> Bool { @used < @buffer.size }
 
 pub data Frame { offset: Int, payload: List<u8> }
 
+pub spec data Remainder { payloads: List<List<u8>>, to_come: List<u8> }
+
 // Returns none until the whole frame has been pushed. `max_size` keeps a damaged size from making
 // it wait for, and hold, the rest of the file.
 pub fn FrameReader.next(edit self, max_size: Int) -> Frame? fails DecodeError {
+  claim every rest: Remainder {
+    if (old self).awaits(rest.payloads, rest.to_come)
+        and rest.payloads.first() is some(payload)
+        and payload.size <= max_size {
+      succeeds
+        and if result is some(frame) {
+          frame.payload == payload and @offset > 0 and @awaits(rest.payloads[1..], rest.to_come)
+        } else {
+          @awaits(rest.payloads, rest.to_come) and not rest.to_come.is_empty()
+        }
+    }
+  }
+
   if @offset == 0 {
     if not has_signature(@buffer[@used..]) { return none }
     @skip(signature_size)
+  }
+
+  prove every rest: Remainder {
+    if (old self).awaits(rest.payloads, rest.to_come) {
+      @offset > 0 and @awaits(rest.payloads, rest.to_come)
+    }
+  }
+
+  @read_frame(max_size)
+}
+
+proof fn first_frame_agrees(reader: FrameReader, payloads: [List<u8>], to_come: [u8]) {
+  about reader.awaits(payloads, to_come)
+
+  require reader.offset > 0, reader.awaits(payloads, to_come), not payloads.is_empty()
+
+  claim agrees(reader.unread(), 0, frame_bytes(reader.checksum, payloads[0]))
+}
+
+fn FrameReader.read_frame(edit self, max_size: Int) -> Frame? fails DecodeError {
+  spec before = (old self).unread()
+  claim every payload: List<u8> {
+    bytes = frame_bytes(old @checksum, payload)
+    if payload.size <= max_size and agrees(before, 0, bytes) {
+      succeeds
+        and if result is some(frame) {
+          frame.payload == payload
+            and before == bytes + @unread()
+            and @checksum == checksum_after(old @checksum, payload)
+            and @offset > old @offset
+        } else {
+          before.size < bytes.size and self == old self
+        }
+    }
+  }
+
+  // Whatever the bytes are, a payload is only returned if it's under a checksum that matches.
+  claim if succeeds and result is some(frame) {
+    end = @used - old @used - checksum_size
+    0 <= end - frame.payload.size
+      and end + checksum_size <= before.size
+      and before[end - frame.payload.size..end] == frame.payload
+      and @checksum == crc.crc32c_of(old @checksum, before[..end])
+      and before.le32(end) == @checksum
   }
 
   unread = @buffer[@used..]
@@ -98,7 +237,16 @@ pub fn FrameReader.next(edit self, max_size: Int) -> Frame? fails DecodeError {
 
 // Returns what has come of the payload that `next` is waiting for. No checksum has covered it yet.
 pub fn FrameReader.partial_payload(self) -> [u8] {
+  claim every rest: Remainder {
+    if @awaits(rest.payloads, rest.to_come)
+        and rest.payloads.first() is some(payload)
+        and payload.size <= Size.largest() {
+      result.is_prefix_of(payload)
+    }
+  }
+
   unread = @buffer[@used..]
+  if @offset == 0 { return unread[..0] }
   var start = 0
   size = leb128.read(unread, edit start) else return unread[..0]
   unread[start..start + Int(min(size, u64(unread.size - start)))]
