@@ -8,11 +8,13 @@ pub module
 // The decoder reads outside bytes, so every index, shift and sum has to be proved safe.
 must only panic explicitly
 
+part proofs/sweeps
+
 import system
-import ./coder/frames { FrameReader, FrameWriter }
-import ./coder/header { can_start_header, header_of, read_header }
+import ./coder/frames { FrameReader, FrameWriter, Remainder, file_bytes }
+import ./coder/header { can_start_header, header_bytes, header_of, read_header }
 import ./coder/jumps
-import ./coder/rows { RowDecoder, RowEncoder, max_row_size }
+import ./coder/rows { History, RowDecoder, RowEncoder, max_row_size }
 import ./coder/settings
 
 pub type Allowance = settings.Allowance
@@ -41,9 +43,18 @@ pub EncodeError is Shown {
 
 // Write out what each call returns, in order, and that's the file.
 pub unique type Encoder { rows: RowEncoder, frames: FrameWriter }
+  claim @frames.payloads == payloads_of(@rows.history)
 
 // An excavation that's off the grid is refused, since its owner may expect it to wrap around.
 pub fn Encoder.new(take settings: Settings) -> Encoder fails EncodeError {
+  claim fails
+    == settings.excavations.any(area => area.first_column + area.columns > settings.columns)
+  claim if succeeds {
+    result.rows.history.settings == settings
+      and result.rows.history.rows.is_empty()
+      and result.frames.taken.is_empty()
+  }
+
   if settings.find_stray_excavation() is some(index) { fail :stray_excavation(index) }
   var frames = FrameWriter()
   frames.put(header_of(settings))
@@ -52,6 +63,17 @@ pub fn Encoder.new(take settings: Settings) -> Encoder fails EncodeError {
 
 // Returns the file's next bytes, which hold all of this row. A row that's refused changes nothing.
 pub fn Encoder.add_row(edit self, distances: [u32]) -> List<u8> fails EncodeError {
+  spec before = old @rows.history
+  claim fails == (distances.size != before.settings.columns)
+  claim if fails { identical(self, old self) }
+  claim if succeeds {
+    @rows.history.settings == before.settings
+      and @frames.taken == old @frames.taken + result
+      and @rows.history.rows.last() is some(row)
+      and row.scanned == distances
+      and @rows.history.rows == before.rows + [row]
+  }
+
   if distances.size != @rows.columns() { fail :wrong_row_size(distances.size) }
   @frames.put(@rows.encode(distances))
   @frames.take_ready()
@@ -59,6 +81,8 @@ pub fn Encoder.add_row(edit self, distances: [u32]) -> List<u8> fails EncodeErro
 
 // Returns the file's last bytes. Without them, it's read as cut short.
 pub fn Encoder.finish(take self) -> List<u8> {
+  claim @frames.taken + result == file_of(@rows.history)
+
   @frames.put([])
   @frames.take_ready()
 }
@@ -69,17 +93,41 @@ pub type Decoder { frames: FrameReader, rows: RowDecoder?, stage: Stage, header_
 type Stage = reading | ended | failed(DecodeError)
 
 pub fn Decoder.new() -> Decoder {
+  claim every history: History {
+    if history.is_valid() and file_of(history).size <= system.no_limit {
+      result.is_at(Progress { history, rows: 0, to_come: file_of(history) })
+    }
+  }
+
   Decoder { frames: FrameReader(), rows: none, stage: :reading, header_checked: 0 }
 }
 
-pub fn Decoder.push(edit self, bytes: [u8]) { @frames.push(bytes) }
+pub fn Decoder.push(edit self, bytes: [u8]) {
+  claim every progress: Progress {
+    if (old self).is_at(progress) and progress.to_come.starts_with(bytes) {
+      @is_at(Progress { ..progress, to_come: progress.to_come[bytes.size..] })
+    }
+  }
+
+  @frames.push(bytes)
+}
 
 // Returns none until `next_row` has read the header.
-pub fn Decoder.settings(self) -> read Settings? { @rows?.settings() }
+pub fn Decoder.settings(self) -> read Settings? {
+  claim every progress: Progress {
+    if @is_at(progress) and result is some(found) { found == progress.history.settings }
+  }
+
+  @rows?.settings()
+}
 
 // Returns none if it needs more bytes, or the sweep has ended. A row is only returned once its
 // checksum has matched. After a failure, every later call fails in the same way.
 pub fn Decoder.next_row(edit self) -> Row? fails DecodeError {
+  claim every progress: Progress {
+    if (old self).is_at(progress) { succeeds and @has_answered(progress, result) }
+  }
+
   if @stage is :failed(error) { fail error }
   @read_row() catch error {
     @stage = :failed(error)
@@ -89,7 +137,19 @@ pub fn Decoder.next_row(edit self) -> Row? fails DecodeError {
 
 // Fails unless the whole of one sweep has been pushed. Rows that weren't taken are checked too.
 pub fn Decoder.finish(edit self) fails DecodeError {
-  while @next_row() is not none {}
+  claim every progress: Progress {
+    if (old self).is_at(progress) { succeeds == progress.to_come.is_empty() }
+  }
+
+  spec var taken = 0
+  while @next_row() is not none {
+    invariant every progress: Progress {
+      if (old self).is_at(progress) { @is_at(Progress { ..progress, rows: progress.rows + taken }) }
+    }
+
+    spec taken += 1
+  }
+
   if @stage is :ended { return }
   if not @frames.has_flipped_size() { fail :truncated }
   @stage = :failed(:damaged(@frames.offset))
@@ -97,26 +157,35 @@ pub fn Decoder.finish(edit self) fails DecodeError {
 }
 
 fn Decoder.read_row(edit self) -> Row? fails DecodeError {
-  while @stage is :reading {
-    if edit @rows is some(decoder) {
-      frame = try @frames.next(max_row_size(decoder.settings().columns))
-      if not frame.payload.is_empty() {
-        return decoder.decode(frame.payload) catch _ { fail :damaged(frame.offset) }
-      }
+  claim every progress: Progress {
+    if (old self).is_at(progress) { succeeds and @has_answered(progress, result) }
+  }
 
-      @stage = :ended
-    } else {
-      frame = @frames.next(system.no_limit) else {
-        @check_partial_header()
-        return none
-      }
-
-      @rows = RowDecoder(read_header(frame.payload) catch _ { fail :damaged(frame.offset) })
+  if @rows is none { @read_settings() }
+  edit decoder = @rows else return none
+  if @stage is :reading {
+    frame = try @frames.next(max_row_size(decoder.settings().columns))
+    if not frame.payload.is_empty() {
+      return decoder.decode(frame.payload) catch _ { fail :damaged(frame.offset) }
     }
+
+    @stage = :ended
   }
 
   if @frames.has_unread_bytes() { fail :trailing_bytes(@frames.offset) }
   none
+}
+
+// Makes the decoder for the rows, if the whole header has come.
+fn Decoder.read_settings(edit self) fails DecodeError {
+  claim every progress: Progress {
+    if (old self).is_at(progress) and old @rows is none {
+      succeeds and @is_at(progress) and (@rows is not none or not progress.to_come.is_empty())
+    }
+  }
+
+  frame = @frames.next(system.no_limit) else return @check_partial_header()
+  @rows = RowDecoder(read_header(frame.payload) catch _ { fail :damaged(frame.offset) })
 }
 
 // A header can have any size, so a damaged size could make the decoder hold the whole file while it

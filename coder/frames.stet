@@ -121,10 +121,12 @@ pub type FrameReader { buffer: List<u8>, used: Size, pub readonly offset: Int, c
 
 pub spec fn FrameReader.unread(self) -> List<u8> { @buffer[@used..] }
 
-// Whether these are the file's remaining frames, given the bytes that have yet to be pushed.
-pub spec fn FrameReader.awaits(self, payloads: [List<u8>], to_come: [u8]) -> Bool {
+// The payloads that a file has left, and those of its bytes that have yet to be pushed.
+pub spec data Remainder { payloads: List<List<u8>>, to_come: List<u8> }
+
+pub spec fn FrameReader.awaits(self, rest: Remainder) -> Bool {
   start: List<u8> = if @offset == 0 { signature() } else { [] }
-  @unread() + to_come == start + frames_bytes(@checksum, payloads)
+  @unread() + rest.to_come == start + frames_bytes(@checksum, rest.payloads)
 }
 
 pub fn FrameReader.new() -> FrameReader {
@@ -149,20 +151,20 @@ pub fn FrameReader.has_unread_bytes(self) -> Bool { @used < @buffer.size }
 
 pub data Frame { offset: Int, payload: List<u8> }
 
-pub spec data Remainder { payloads: List<List<u8>>, to_come: List<u8> }
-
 // Returns none until the whole frame has been pushed. `max_size` keeps a damaged size from making
 // it wait for, and hold, the rest of the file.
 pub fn FrameReader.next(edit self, max_size: Int) -> Frame? fails DecodeError {
   claim every rest: Remainder {
-    if (old self).awaits(rest.payloads, rest.to_come)
+    if (old self).awaits(rest)
         and rest.payloads.first() is some(payload)
         and payload.size <= max_size {
       succeeds
         and if result is some(frame) {
-          frame.payload == payload and @offset > 0 and @awaits(rest.payloads[1..], rest.to_come)
+          frame.payload == payload
+            and @offset > 0
+            and @awaits(Remainder { ..rest, payloads: rest.payloads[1..] })
         } else {
-          @awaits(rest.payloads, rest.to_come) and not rest.to_come.is_empty()
+          @awaits(rest) and not rest.to_come.is_empty()
         }
     }
   }
@@ -173,20 +175,18 @@ pub fn FrameReader.next(edit self, max_size: Int) -> Frame? fails DecodeError {
   }
 
   prove every rest: Remainder {
-    if (old self).awaits(rest.payloads, rest.to_come) {
-      @offset > 0 and @awaits(rest.payloads, rest.to_come)
-    }
+    if (old self).awaits(rest) { @offset > 0 and @awaits(rest) }
   }
 
   @read_frame(max_size)
 }
 
-proof fn first_frame_agrees(reader: FrameReader, payloads: [List<u8>], to_come: [u8]) {
-  about reader.awaits(payloads, to_come)
+proof fn first_frame_agrees(reader: FrameReader, rest: Remainder) {
+  about reader.awaits(rest)
 
-  require reader.offset > 0, reader.awaits(payloads, to_come), not payloads.is_empty()
+  require reader.offset > 0, reader.awaits(rest), not rest.payloads.is_empty()
 
-  claim agrees(reader.unread(), 0, frame_bytes(reader.checksum, payloads[0]))
+  claim agrees(reader.unread(), 0, frame_bytes(reader.checksum, rest.payloads[0]))
 }
 
 fn FrameReader.read_frame(edit self, max_size: Int) -> Frame? fails DecodeError {
@@ -238,9 +238,7 @@ fn FrameReader.read_frame(edit self, max_size: Int) -> Frame? fails DecodeError 
 // Returns what has come of the payload that `next` is waiting for. No checksum has covered it yet.
 pub fn FrameReader.partial_payload(self) -> [u8] {
   claim every rest: Remainder {
-    if @awaits(rest.payloads, rest.to_come)
-        and rest.payloads.first() is some(payload)
-        and payload.size <= Size.largest() {
+    if @awaits(rest) and rest.payloads.first() is some(payload) and payload.size <= Size.largest() {
       result.is_prefix_of(payload)
     }
   }

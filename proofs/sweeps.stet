@@ -1,0 +1,46 @@
+// The terms that cavescan.stet's claims are stated in. None of this is built or stored.
+
+part of cavescan
+
+// What goes in the frames, apart from the empty one at the end.
+spec fn payloads_of(history: History) -> List<List<u8>> {
+  [header_bytes(history.settings)] + history.rows.map(row => row.bytes)
+}
+
+// The whole file, once the encoder has finished.
+spec fn file_of(history: History) -> List<u8> { file_bytes(payloads_of(history) + [[]]) }
+
+// How far a decoder has got in an encoder's file: the rows it has returned, and what isn't pushed.
+spec data Progress { history: History, rows: Int, to_come: List<u8> }
+
+spec fn Progress.remainder(self, frames_read: Int) -> Remainder {
+  payloads = payloads_of(@history) + [[]]
+  Remainder { payloads: payloads[frames_read.clamp(0, payloads.size)..], to_come: @to_come }
+}
+
+spec fn Decoder.is_at(self, progress: Progress) -> Bool {
+  Progress { history, rows, to_come } = progress
+  if not history.is_valid() or header_bytes(history.settings).size > system.no_limit {
+    return false
+  }
+
+  decoder =
+    @rows else return @stage is :reading and rows == 0 and @frames.awaits(progress.remainder(0))
+
+  decoder.is_before(history, rows) and match @stage {
+    :reading => @frames.awaits(progress.remainder(rows + 1))
+    :ended => rows == history.rows.size and @frames.unread().is_empty() and to_come.is_empty()
+    :failed(_) => false
+  }
+}
+
+// What `next_row` has to do: return the next row within the rules, or else wait for bytes that are
+// still to come, or else be at the end.
+spec fn Decoder.has_answered(self, before: Progress, answer: Row?) -> Bool {
+  if answer is some(row) {
+    before.history.is_restored(before.rows, row)
+      and @is_at(Progress { ..before, rows: before.rows + 1 })
+  } else {
+    @is_at(before) and (@stage is :ended) == before.to_come.is_empty()
+  }
+}
