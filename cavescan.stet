@@ -15,6 +15,7 @@ import ./coder/frames { FrameReader, FrameWriter, Remainder, file_bytes }
 import ./coder/header { can_start_header, header_bytes, header_of, read_header }
 import ./coder/jumps
 import ./coder/rows { History, RowDecoder, RowEncoder, max_row_size }
+import ./coder/rules { row_of }
 import ./coder/settings
 
 pub type Allowance = settings.Allowance
@@ -138,7 +139,9 @@ pub fn Decoder.next_row(edit self) -> Row? fails DecodeError {
 // Fails unless the whole of one sweep has been pushed. Rows that weren't taken are checked too.
 pub fn Decoder.finish(edit self) fails DecodeError {
   claim every progress: Progress {
-    if (old self).is_at(progress) { succeeds == progress.to_come.is_empty() }
+    if (old self).is_at(progress) {
+      succeeds == progress.to_come.is_empty() and (fails or @settings() is not none)
+    }
   }
 
   spec var taken = 0
@@ -202,20 +205,57 @@ pub data Sweep { settings: Settings, distances: List<u32>, cells: List<Cell> }
 
 // `distances` holds the rows one after another.
 pub fn encode(settings: Settings, distances: [u32]) -> List<u8> fails EncodeError {
+  claim succeeds
+    == (settings.find_stray_excavation() is none and distances.size % settings.columns == 0)
+  claim if succeeds {
+    any history: History {
+      is_history_of(history, settings, distances) and result == file_of(history)
+    }
+  }
+
   var encoder = Encoder(settings), bytes = List<u8>()
-  for row in distances.chunks(settings.columns) { bytes.extend(encoder.add_row(row)) }
+  for row in distances.chunks(settings.columns) {
+    spec history = encoder.rows.history
+    spec done = history.rows.size * settings.columns
+
+    invariant done <= distances.size and is_history_of(history, settings, distances[..done])
+    invariant _rest.remaining() == distances[done..].chunks(settings.columns).remaining()
+    invariant bytes == encoder.frames.taken
+
+    bytes.extend(encoder.add_row(row))
+  }
+
   bytes + encoder.finish()
 }
 
 // A few hundred bytes can stand for a million cells, so give `max_cells` if you don't trust them.
 pub fn decode(bytes: [u8], max_cells: Size = system.default_decode_limit) -> Sweep
     fails DecodeError {
+  claim every history: History {
+    if history.is_valid()
+        and bytes == file_of(history)
+        and history.rows.size * history.settings.columns <= max_cells {
+      succeeds
+        and result.settings == history.settings
+        and has_rows(history, history.rows.size, result.distances, result.cells)
+    }
+  }
+
+  spec var rows_taken = 0
   var decoder = Decoder(), distances = List<u32>(), cells = List<Cell>()
   decoder.push(bytes)
   while decoder.next_row() is some(row) {
+    invariant every history: History {
+      if history.is_valid() and bytes == file_of(history) {
+        decoder.is_at(Progress { history, rows: rows_taken, to_come: [] })
+          and has_rows(history, rows_taken, distances, cells)
+      }
+    }
+
     if row.cells.size > max_cells - cells.size { fail :too_large(max_cells) }
     distances.extend(row.distances)
     cells.extend(row.cells)
+    spec rows_taken += 1
   }
 
   decoder.finish()

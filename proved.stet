@@ -1,36 +1,83 @@
-// The rules about rounding, stated for the calls that the encoder and the decoder make. Between
-// those calls the levels are packed into bytes, and it's only tested that they come back unchanged.
+// The rules of NOTES.md, for the calls that a user makes. They rest on the claims of `Encoder` and
+// `Decoder`, which say the same of a file that's written by rows and pushed in any chunks.
 
-import ./coder/rounding { Rounder, mark_excavations }
-import ./coder/rules { is_row_kept, is_within }
-import ./coder/settings { Settings }
+import ./cavescan { Settings, Sweep, decode, encode }
+import ./coder/rules { is_kept, is_marked, is_within, row_of }
 
-// Returns a row as the decoder would restore it.
-pub fn rounded_row(settings: Settings, row: Size, scanned: [u32]) -> List<u32>? {
-  require scanned.size == settings.columns, settings.find_stray_excavation() is none
-  claim result is some(restored) and is_row_kept(settings, row, scanned, restored)
-
-  var excavated = List.filled(scanned.size, false), levels = List.filled(scanned.size, u32(0))
-  mark_excavations(settings, row, edit excavated)
-  rounder = Rounder(settings)
-  rounder.round(scanned, excavated, edit levels)
-  rounder.restore(levels, excavated)
+// The excavations are on the grid, and the distances fill whole rows.
+spec fn is_sweep(settings: Settings, scanned: [u32]) -> Bool {
+  scanned.size % settings.columns == 0
+    and every area in settings.excavations { area.first_column + area.columns <= settings.columns }
 }
 
-// Take any two returns, in any rows, that are a jump apart. Neither is restored to the middle half
-// of the gap between them.
-pub proof fn the_gap_stays_empty(
-  settings: Settings,
-  row_a: Size,
-  a: [u32],
-  i: Size,
-  row_b: Size,
-  b: [u32],
-  j: Size,
-) {
-  require a.size == settings.columns, b.size == settings.columns, i < a.size, j < b.size
-  require settings.find_stray_excavation() is none
-  require 0 < a[i] < b[j], not is_within(b[j] - a[i], settings.jump, b[j])
-  claim rounded_row(settings, row_a, a) is some(ledge) and 4 * (ledge[i] - a[i]) < b[j] - a[i]
-  claim rounded_row(settings, row_b, b) is some(wall) and 4 * (b[j] - wall[j]) < b[j] - a[i]
+pub fn round_trip(settings: Settings, scanned: [u32]) -> Sweep {
+  spec columns = settings.columns
+
+  // Every sweep can be coded and decoded, and keeps its settings and its size.
+  claim succeeds == is_sweep(settings, scanned)
+  claim if succeeds {
+    result.settings == settings
+      and result.distances.size == scanned.size
+      and result.cells.size == scanned.size
+  }
+
+  // Rules 1 to 3.
+  claim if succeeds {
+    every i in 0..scanned.size {
+      is_kept(settings, i / columns, i % columns, scanned[i], result.distances[i])
+    }
+  }
+
+  // Rule 4. Take any two returns, in any rows, that are a jump apart. Neither is restored to the
+  // middle half of the gap between them.
+  claim if succeeds {
+    every ledge in 0..scanned.size {
+      every wall in 0..scanned.size {
+        gap = scanned[wall] - scanned[ledge]
+        if scanned[ledge] > 0 and gap > 0 and not is_within(gap, settings.jump, scanned[wall]) {
+          4 * (result.distances[ledge] - scanned[ledge]) < gap
+            and 4 * (scanned[wall] - result.distances[wall]) < gap
+        }
+      }
+    }
+  }
+
+  // The jumps come back marked where the true distances have them, and nowhere else.
+  claim if succeeds {
+    every i in 0..scanned.size {
+      left = if i % columns > 0 { scanned[i - 1] } else { 0 }
+      above = if i >= columns { scanned[i - columns] } else { 0 }
+      is_marked(result.cells[i], scanned[i], left, above, settings.jump)
+    }
+  }
+
+  sweep = decode(encode(settings, scanned))
+  prove every i in 0..scanned.size {
+    is_kept(settings, i / columns, i % columns, scanned[i], sweep.distances[i])
+  } by {
+    cell_in_row(scanned, columns, i)
+    cell_in_row(sweep.distances, columns, i)
+  }
+
+  prove every i in 0..scanned.size {
+    left = if i % columns > 0 { scanned[i - 1] } else { 0 }
+    above = if i >= columns { scanned[i - columns] } else { 0 }
+    is_marked(sweep.cells[i], scanned[i], left, above, settings.jump)
+  } by {
+    cell_in_row(scanned, columns, i)
+    cell_in_row(sweep.cells, columns, i)
+  }
+
+  sweep
+}
+
+proof fn cell_in_row<T: Exact>(grid: [T], columns: Int, i: Int) {
+  require columns > 0, grid.size % columns == 0, 0 <= i < grid.size
+
+  spec y = i / columns
+  spec x = i % columns
+  claim (y + 1) * columns <= grid.size and (y > 0) == (i >= columns)
+  claim row_of(grid, columns, y).size == columns and row_of(grid, columns, y)[x] == grid[i]
+  claim if x > 0 { row_of(grid, columns, y)[x - 1] == grid[i - 1] }
+  claim if y > 0 { row_of(grid, columns, y - 1).get(x) == grid[i - columns] }
 }

@@ -89,10 +89,10 @@ pub spec fn History.is_valid(self) -> Bool {
 }
 
 // Whether a restored row keeps rules 1 to 4, for the distances that the encoder was given as row y.
-pub spec fn History.is_restored(self, y: Int, row: Row) -> Bool {
+pub spec fn History.is_restored(self, y: Int, distances: [u32], cells: [Cell]) -> Bool {
   0 <= y < @rows.size
-    and is_row_kept(@settings, y, @rows[y].scanned, row.distances)
-    and is_row_marked(@above(y), @rows[y].scanned, @settings.jump, row.cells)
+    and is_row_kept(@settings, y, @rows[y].scanned, distances)
+    and is_row_marked(@above(y), @rows[y].scanned, @settings.jump, cells)
 }
 
 // Whether a decoder knows just what the encoder did before row y.

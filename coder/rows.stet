@@ -165,7 +165,9 @@ pub fn RowDecoder.decode(edit self, bytes: [u8]) -> Row fails Malformed {
     if (old self).is_before(history, y)
         and history.rows.get(y) is some(row)
         and row.bytes == bytes {
-      succeeds and history.is_restored(y, result) and @is_before(history, y + 1)
+      succeeds
+        and history.is_restored(y, result.distances, result.cells)
+        and @is_before(history, y + 1)
     }
   }
 

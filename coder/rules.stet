@@ -44,3 +44,16 @@ pub spec fn is_row_kept(settings: Settings, y: Int, scanned: [u32], restored: [u
   restored.size == scanned.size
     and every x in 0..scanned.size { is_kept(settings, y, x, scanned[x], restored[x]) }
 }
+
+// Row y of a list that holds the rows one after another.
+pub spec fn row_of<T: Exact>(grid: [T], columns: Int, y: Int) -> List<T> {
+  opaque
+  start = y * columns
+  if 0 <= start <= start + columns <= grid.size { grid[start..start + columns] } else { [] }
+}
+
+pub proof fn one_more_row<T: Exact>(grid: [T], row: [T], rows: Int) {
+  require rows >= 0, grid.size == rows * row.size
+  claim row_of(grid + row, row.size, rows) == row
+  claim every y in 0..rows { row_of(grid + row, row.size, y) == row_of(grid, row.size, y) }
+}

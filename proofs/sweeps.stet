@@ -38,9 +38,27 @@ spec fn Decoder.is_at(self, progress: Progress) -> Bool {
 // still to come, or else be at the end.
 spec fn Decoder.has_answered(self, before: Progress, answer: Row?) -> Bool {
   if answer is some(row) {
-    before.history.is_restored(before.rows, row)
+    before.history.is_restored(before.rows, row.distances, row.cells)
       and @is_at(Progress { ..before, rows: before.rows + 1 })
   } else {
     @is_at(before) and (@stage is :ended) == before.to_come.is_empty()
+  }
+}
+
+// Whether an encoder with these settings was given just these distances.
+spec fn is_history_of(history: History, settings: Settings, distances: [u32]) -> Bool {
+  history.is_valid()
+    and history.settings == settings
+    and distances.size == history.rows.size * settings.columns
+    and every y in 0..history.rows.size {
+      history.rows[y].scanned == row_of(distances, settings.columns, y)
+    }
+}
+
+// Whether the lists hold just the history's first rows, each restored within the rules.
+spec fn has_rows(history: History, count: Int, distances: [u32], cells: [Cell]) -> Bool {
+  columns = history.settings.columns
+  distances.size == count * columns and cells.size == count * columns and every y in 0..count {
+    history.is_restored(y, row_of(distances, columns, y), row_of(cells, columns, y))
   }
 }
