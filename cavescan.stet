@@ -15,7 +15,7 @@ import ./coder/frames { FrameReader, FrameWriter, Remainder, file_bytes }
 import ./coder/header { can_start_header, header_bytes, header_of, read_header }
 import ./coder/jumps
 import ./coder/rows { History, RowDecoder, RowEncoder, max_row_size }
-import ./coder/rules { row_of }
+import ./coder/rules { one_more_row, row_of }
 import ./coder/settings
 
 pub type Allowance = settings.Allowance
@@ -95,7 +95,7 @@ type Stage = reading | ended | failed(DecodeError)
 
 pub fn Decoder.new() -> Decoder {
   claim every history: History {
-    if history.is_valid() and file_of(history).size <= system.no_limit {
+    if is_readable(history) {
       result.is_at(Progress { history, rows: 0, to_come: file_of(history) })
     }
   }
@@ -129,6 +129,10 @@ pub fn Decoder.next_row(edit self) -> Row? fails DecodeError {
     if (old self).is_at(progress) { succeeds and @has_answered(progress, result) }
   }
 
+  claim if succeeds and result is not none {
+    @frames.unread().size < (old self).frames.unread().size
+  }
+
   if @stage is :failed(error) { fail error }
   @read_row() catch error {
     @stage = :failed(error)
@@ -146,6 +150,7 @@ pub fn Decoder.finish(edit self) fails DecodeError {
 
   spec var taken = 0
   while @next_row() is not none {
+    decreases @frames.unread().size
     invariant every progress: Progress {
       if (old self).is_at(progress) { @is_at(Progress { ..progress, rows: progress.rows + taken }) }
     }
@@ -213,6 +218,8 @@ pub fn encode(settings: Settings, distances: [u32]) -> List<u8> fails EncodeErro
     }
   }
 
+  claim terminates
+
   var encoder = Encoder(settings), bytes = List<u8>()
   for row in distances.chunks(settings.columns) {
     spec history = encoder.rows.history
@@ -241,18 +248,37 @@ pub fn decode(bytes: [u8], max_cells: Size = system.default_decode_limit) -> Swe
     }
   }
 
+  // A file that's cut short anywhere is refused.
+  claim every history: History {
+    if is_readable(history) and bytes.is_prefix_of(file_of(history)) and bytes != file_of(history) {
+      fails
+    }
+  }
+
+  claim terminates
+
   spec var rows_taken = 0
   var decoder = Decoder(), distances = List<u32>(), cells = List<Cell>()
   decoder.push(bytes)
   while decoder.next_row() is some(row) {
+    decreases decoder.frames.unread().size
     invariant every history: History {
-      if history.is_valid() and bytes == file_of(history) {
-        decoder.is_at(Progress { history, rows: rows_taken, to_come: [] })
-          and has_rows(history, rows_taken, distances, cells)
+      if is_readable(history) and bytes.is_prefix_of(file_of(history)) {
+        decoder.is_at(Progress {
+          history,
+          rows: rows_taken,
+          to_come: file_of(history)[bytes.size..],
+        }) and has_rows(history, rows_taken, distances, cells)
       }
     }
 
     if row.cells.size > max_cells - cells.size { fail :too_large(max_cells) }
+    proof if distances.size == rows_taken * row.distances.size
+        and cells.size == rows_taken * row.cells.size {
+      one_more_row(distances, row.distances, rows_taken)
+      one_more_row(cells, row.cells, rows_taken)
+    }
+
     distances.extend(row.distances)
     cells.extend(row.cells)
     spec rows_taken += 1

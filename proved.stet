@@ -71,6 +71,16 @@ pub fn round_trip(settings: Settings, scanned: [u32]) -> Sweep {
   sweep
 }
 
+// Rule 6, for a file that's unfinished: however it's cut short, it's never read as a smaller sweep.
+pub fn is_refused_when_cut(settings: Settings, scanned: [u32], size: Size) -> Bool {
+  claim if succeeds { result }
+
+  file = encode(settings, scanned)
+  if size >= file.size { return true }
+  _ = decode(file[..size]) catch _ { return true }
+  false
+}
+
 proof fn cell_in_row<T: Exact>(grid: [T], columns: Int, i: Int) {
   require columns > 0, grid.size % columns == 0, 0 <= i < grid.size
 

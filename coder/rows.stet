@@ -39,6 +39,8 @@ type Context {
 fn Context.new(take settings: Settings) -> Context {
   proved require settings.find_stray_excavation() is none
   claim result.settings == settings and result.rows_begun == 0
+  claim never panics
+  claim terminates
 
   columns = settings.columns
   Context {

@@ -10,6 +10,11 @@ spec fn payloads_of(history: History) -> List<List<u8>> {
 // The whole file, once the encoder has finished.
 spec fn file_of(history: History) -> List<u8> { file_bytes(payloads_of(history) + [[]]) }
 
+// Whether an encoder could have done this, and its file isn't too large for any list to hold.
+spec fn is_readable(history: History) -> Bool {
+  history.is_valid() and file_of(history).size <= system.no_limit
+}
+
 // How far a decoder has got in an encoder's file: the rows it has returned, and what isn't pushed.
 spec data Progress { history: History, rows: Int, to_come: List<u8> }
 
