@@ -21,9 +21,20 @@ spec fn CodedRow.is_true(self, y: Int, above: [u32]) -> Bool {
     }
 }
 
-// Whether the bytes hold just the row's cells and levels, and its context is the one after
+// What the row's levels are predicted from, and coded as.
+spec fn CodedRow.input(self, before: Context) -> LevelRow {
+  require before.settings == @context.settings, @levels.size == @context.settings.columns
+
+  LevelRow {
+    above: before.samples,
+    cells: @context.outline.cells,
+    reaches: @context.reaches,
+    levels: @levels,
+  }
+}
+
+// Whether the bytes hold just the row's cells and levels, and its context comes next after
 // `before`.
-// Rule 5 rests on this: the levels are coded with the reaches that the marked cells allow.
 spec fn CodedRow.follows(self, before: Context) -> Bool {
   after = @context
   columns = after.settings.columns
@@ -31,13 +42,7 @@ spec fn CodedRow.follows(self, before: Context) -> Bool {
     return false
   }
 
-  input = LevelRow {
-    above: before.samples,
-    cells: after.outline.cells,
-    reaches: after.reaches,
-    levels: @levels,
-  }
-
+  input = @input(before)
   cells = coded_cells(before.cell_models, before.outline.cells, after.outline.cells)
   levels = input.coded(before.level_models, 0)
   past(past(stream_of(@bytes), cells.spans), levels.spans) == empty_stream()
@@ -101,3 +106,45 @@ pub spec fn RowDecoder.is_before(self, history: History, y: Int) -> Bool {
 }
 
 pub spec fn RowDecoder.rows_read(self) -> Int { @context.rows_begun }
+
+// Rule 5, for any cell of any row that an encoder has written. Change its neighbors in any way,
+// apart from those that it reaches without crossing a jump or a missing return in the true
+// distances. It still gets the prediction that its level was written with.
+pub proof fn predictions_stay_on_their_surface(
+  history: History,
+  y: Int,
+  x: Int,
+  changed: Neighbors,
+) {
+  require history.is_valid(), 0 <= y < history.rows.size, 0 <= x < history.settings.columns
+
+  spec input = history.rows[y].input(history.context_before(y))
+  spec real = input.neighbors(x)
+  spec jump = history.settings.jump
+  spec here = history.rows[y].scanned[x]
+  spec left = history.rows[y].scanned.get(x - 1) else 0
+  spec above_left = history.above(y).get(x - 1) else 0
+  spec above = history.above(y)[x]
+  spec above_right = history.above(y).get(x + 1) else 0
+
+  require changed.left == real.left or not are_joined(here, left, jump)
+  require changed.above == real.above or not are_joined(here, above, jump)
+  require changed.above_left == real.above_left
+    or not (are_joined(here, left, jump)
+      and are_joined(left, above_left, jump)
+      and are_joined(here, above, jump)
+      and are_joined(above, above_left, jump))
+  require changed.above_right == real.above_right
+    or not (are_joined(here, above, jump) and are_joined(above, above_right, jump))
+
+  claim predict(input.reaches[x], changed) == input.prediction(x)
+
+  prove if y > 0 { history.rows[y - 1].is_true(y - 1, history.above(y - 1)) }
+  no_prediction_crosses_a_jump(
+    history.context_before(y).outline,
+    history.rows[y].context.outline,
+    x,
+    changed,
+    real,
+  )
+}

@@ -254,24 +254,29 @@ pub spec data LevelRow {
   levels: List<u32>,
 } where above.size == cells.size and reaches.size == cells.size and levels.size == cells.size
 
-// Cell x is predicted by its own reach, from the cells that really are beside it.
-pub spec fn LevelRow.prediction(self, x: Int) -> Prediction? {
+// The samples that really are beside cell x.
+pub spec fn LevelRow.neighbors(self, x: Int) -> Neighbors {
   require 0 <= x < @cells.size
   decreases (x, 0)
 
-  near = Neighbors {
+  Neighbors {
     left: if x > 0 { @sample(x - 1) } else { Sample {} },
     above_left: @above.get(x - 1) else Sample {},
     above: @above[x],
     above_right: @above.get(x + 1) else Sample {},
   }
+}
 
-  predict(@reaches[x], near)
+pub spec fn LevelRow.prediction(self, x: Int) -> Prediction? {
+  require 0 <= x < @cells.size
+  decreases (x, 1)
+
+  predict(@reaches[x], @neighbors(x))
 }
 
 pub spec fn LevelRow.sample(self, x: Int) -> Sample {
   require 0 <= x < @cells.size
-  decreases (x, 1)
+  decreases (x, 2)
 
   if @cells[x] == :missing { Sample {} } else { sample_of(@prediction(x), @levels[x]) }
 }

@@ -6,9 +6,11 @@ import ./cell_codes { CellModels, coded_cells, read_cells, write_cells }
 import ./entropy { Malformed, Reader, Writer, empty_stream, past, stream_of }
 import ./jumps { Cell, mark_jumps }
 import ./level_codes { LevelModels, LevelRow, levels_fit, read_levels, write_levels }
-import ./prediction { Outline, Reach, Sample, find_reaches, reach_at }
+import ./prediction {
+  Neighbors, Outline, Reach, Sample, find_reaches, no_prediction_crosses_a_jump, predict, reach_at,
+}
 import ./rounding { Rounder, mark_excavations, rounding_keeps_the_rules }
-import ./rules { is_excavated, is_kept, is_row_kept, is_row_marked }
+import ./rules { are_joined, is_excavated, is_kept, is_row_kept, is_row_marked }
 import ./settings { Columns, Settings, no_return }
 
 // A restored row. `cells` says where the jumps are, so that a mesh needn't bridge them.
@@ -39,6 +41,7 @@ type Context {
 fn Context.new(take settings: Settings) -> Context {
   proved require settings.find_stray_excavation() is none
   claim result.settings == settings and result.rows_begun == 0
+  claim result.outline.cells.all(cell => cell == :missing)
   claim never panics
   claim terminates
 

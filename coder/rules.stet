@@ -1,4 +1,4 @@
-// Rules 1 to 4 of NOTES.md, as the claims state them. Nothing here calls the code that it judges.
+// Rules 1 to 5 of NOTES.md, as the claims state them. Nothing here calls the code that it judges.
 
 import ./jumps { Cell }
 import ./settings { Allowance, Area, Settings }
@@ -15,6 +15,11 @@ pub spec fn is_excavated(areas: [Area], row: Int, column: Int) -> Bool {
 
 pub spec fn are_a_jump_apart(a: Int, b: Int, jump: Allowance) -> Bool {
   a != 0 and b != 0 and not is_within(a - b, jump, max(a, b))
+}
+
+// Whether two cells that share an edge are on one surface.
+pub spec fn are_joined(a: Int, b: Int, jump: Allowance) -> Bool {
+  a != 0 and b != 0 and is_within(a - b, jump, max(a, b))
 }
 
 // Whether the distance in row y and column x came back close enough, and is missing only if it was.
