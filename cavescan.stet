@@ -248,6 +248,8 @@ pub fn decode(bytes: [u8], max_cells: Size = system.default_decode_limit) -> Swe
     }
   }
 
+  claim if succeeds { result.cells.size <= max_cells }
+
   // A file that's cut short anywhere is refused.
   claim every history: History {
     if is_readable(history) and bytes.is_prefix_of(file_of(history)) and bytes != file_of(history) {

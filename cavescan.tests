@@ -103,6 +103,36 @@ test "a complete file with a larger header size is damaged, and not cut short" {
   expect decode(file) fails :damaged(5)
 }
 
+test "a row whose size is impossible is refused without waiting for it" {
+  var encoder = Encoder(trench), decoder = Decoder()
+  first = encoder.add_row(scanned[..4])
+  decoder.push(first + [120])
+  expect decoder.next_row() is not none and decoder.next_row() is none
+
+  decoder = Decoder()
+  decoder.push(first + [121])
+  expect decoder.next_row() is not none
+  expect decoder.next_row() fails DecodeError.damaged(first.size)
+}
+
+test "a changed byte is found anywhere in a long header or a long row" {
+  set_time_limit(120s)
+  excavations = List.filled(300, trench.excavations[0])
+  settings = Settings { ..trench, columns: 1000, excavations }
+  file = encode(settings, List.filled_by(1000, x => u32(x * x * x * 31 % 1_000_003)))
+  [header, row, end] = frame_offsets(file) else panic("one row takes three frames")
+  expect row - header > 1000 and end - row > 1000
+
+  // This skips each size's two bytes, since several wrong bits there can look like a cut.
+  for at in header + 2..end by 7 {
+    if row <= at < row + 2 { continue }
+    var damaged = copy file
+    damaged[at] ^= u8(1 + at % 255)
+    frame = if at < row { header } else { row }
+    expect decode(damaged) fails DecodeError.damaged(frame)
+  }
+}
+
 test "bytes after the end are refused" {
   file = encode(trench, scanned)
   expect decode(file + [0]) fails DecodeError.trailing_bytes(file.size)

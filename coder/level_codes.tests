@@ -3,6 +3,7 @@ import random
 type Level = u32 where it > 0
 data Case { above: Sample, reach: Reach, level: Level }
 
+// These reaches needn't fit the grid, so this tries more than the claims cover.
 fn expect_round_trip(cases: [Case]) {
   above = cases.map(case => case.above)
   reaches = cases.map(case => case.reach)
