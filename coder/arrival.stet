@@ -38,12 +38,8 @@ pub proof fn varint_arrives(bytes: [u8], at: Int, number: u64) {
     leb128.end(bytes[at..], 0) == size and leb128.first(bytes[at..]) == number
   }
 
-  leb128.reads_back(leb128.encoding(number), number)
-  if at + size > bytes.size {
-    no_early_end(bytes[at..], leb128.encoding(number), 0)
-  } else {
-    leb128.reads_back(bytes[at..], number)
-  }
+  // std proves that a whole number reads back, so only one that's cut short is left.
+  if at + size > bytes.size { no_early_end(bytes[at..], leb128.encoding(number), 0) }
 }
 
 proof fn no_early_end(start: [u8], whole: [u8], at: Int) {

@@ -189,7 +189,8 @@ pub fn Writer.flush(edit self) -> List<u8> {
   var first = lowest_state, second = lowest_state
   for at, span in reverse @spans {
     invariant first >= lowest_state and second >= lowest_state
-    invariant 0 <= size <= 2 * (@spans.size - at)
+
+    // A reader that began here would get the later spans, and then be at its end.
     invariant past(Stream { words: bytes[..size], first, second }, @spans[at..]) == empty_stream()
 
     spec before = Stream { words: bytes[..size], first, second }

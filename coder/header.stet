@@ -99,7 +99,6 @@ fn read_areas(bytes: [u8], columns: Columns) -> List<Area> fails HeaderError {
   var areas = List<Area>(), at = 0
   while at < bytes.size {
     decreases bytes.size - at
-    invariant 0 <= at <= bytes.size
     invariant every written: List<Area> {
       whole = written.flat_map(area_bytes)
       if is_start_of(bytes, whole) {

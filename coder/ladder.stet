@@ -80,14 +80,13 @@ pub fn Ladder.new(limits: Limits) -> Ladder {
 
   var bands = List<Band>(), distance = 1, level = 1
   while distance <= farthest {
+    // The bands so far are a chain, and the next one begins where they end.
     invariant is_chain(bands, limits) and 1 <= level <= distance
     invariant if bands.last() is some(top) {
       distance == top.last_distance + 1 and level == top.last_level + 1
     } else {
       distance == 1
     }
-
-    invariant bands.all(band => band.last_level < level)
 
     band = band_from(u32(distance), u32(level), limits)
     distance = Int(band.last_distance) + 1

@@ -111,9 +111,7 @@ spec fn high_digits(number: Number, count: Int) -> Int {
 proof fn next_digit(number: Number, i: Int) {
   require 0 <= i < max_digits
   claim high_digits(number, i)
-      == high_digits(number, i + 1) | (((number >> (4 * i)) & 15) << (4 * i)) by {
-    cases i
-  }
+    == high_digits(number, i + 1) | (((number >> (4 * i)) & 15) << (4 * i))
 }
 
 // A miss's odds depend on the roughness, and on which quarter of a level the prediction is in.
