@@ -75,6 +75,8 @@ pub fn Encoder.add_row(edit self, distances: [u32]) -> List<u8> fails EncodeErro
       and @rows.history.rows == before.rows + [row]
   }
 
+  claim terminates
+
   if distances.size != @rows.columns() { fail :wrong_row_size(distances.size) }
   @frames.put(@rows.encode(distances))
   @frames.take_ready()
@@ -133,6 +135,8 @@ pub fn Decoder.next_row(edit self) -> Row? fails DecodeError {
     @frames.unread().size < (old self).frames.unread().size
   }
 
+  claim terminates
+
   if @stage is :failed(error) { fail error }
   @read_row() catch error {
     @stage = :failed(error)
@@ -147,6 +151,8 @@ pub fn Decoder.finish(edit self) fails DecodeError {
       succeeds == progress.to_come.is_empty() and (fails or @settings() is not none)
     }
   }
+
+  claim terminates
 
   spec var taken = 0
   while @next_row() is not none {

@@ -24,7 +24,8 @@ inline fn digit_count(number: Number) -> Int {
   (u64(number).bit_width() + 3) / 4
 }
 
-// Some spans, and the odds after them.
+// Some spans, and the odds after them. Each writer below claims to put such spans, and each reader
+// that if they come next, it returns what was written and ends with the same odds.
 pub spec data Coded<Models: Exact> { spans: List<Span>, models: Models }
 
 // A number's lowest `count` digits.

@@ -23,6 +23,7 @@ spec fn Progress.remainder(self, frames_read: Int) -> Remainder {
   Remainder { payloads: payloads[frames_read.clamp(0, payloads.size)..], to_come: @to_come }
 }
 
+// Whether the decoder has read that much of the file, and holds the rest of what was pushed.
 spec fn Decoder.is_at(self, progress: Progress) -> Bool {
   Progress { history, rows, to_come } = progress
   if not history.is_valid() or header_bytes(history.settings).size > system.no_limit {
