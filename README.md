@@ -55,21 +55,34 @@ Both scan a made-up cave, to 2 mm plus 0.5 mm a meter, with a trench at 0.5 mm. 
 
 ## What's proved
 
-For all settings, and any row that's rounded to levels and restored ([proved.stet](proved.stet)):
+For any settings and any sweep, of `decode(encode(…))` itself, through the real bytes ([proved.stet](proved.stet)):
+- Every sweep that fills whole rows, and whose excavations are on the grid, is accepted. It comes back with the same size and settings, however many areas it has.
 - Each distance is within the tolerance for its true range. In an excavation, it's within both tolerances.
 - A cell comes back with no return exactly if it had none.
 - If two returns are a jump apart, neither is moved into the middle half of the gap between them.
+- An edge comes back marked exactly if the true distances on its two sides are a jump apart.
+- A file that's cut short anywhere is refused.
 
-About jumps:
-- An edge is marked exactly if the true distances on its two sides are a jump apart.
-- A prediction depends only on neighbors that the cell reaches without crossing a marked jump or a missing return.
+For working a row at a time ([cavescan.stet](cavescan.stet)):
+- If a `Decoder` is given what an `Encoder` returned, in chunks of any size, `next_row` never fails. It returns the rows in order, each within the tolerances, and with its gaps and jumps as above.
+- `finish` then succeeds exactly if the whole file was pushed. The proof stops at that first call of `finish`.
 
-No input makes the package index out of range, overflow or divide by zero. Three things are checked at run time instead: that a sweep has at most 2^56 rows, that a file is under 2^63 bytes, and that a finished sweep had a header.
+For predictions ([coder/history.stet](coder/history.stet)):
+- Each level is written with a prediction that depends only on neighbors that the cell reaches without crossing a jump or a missing return.
+
+For any input, even a forged file:
+- `encode`, `decode`, `add_row`, `next_row` and `Decoder.finish` always end, and `decode` returns no more than `max_cells`.
+- Nothing indexes out of range, overflows or divides by zero.
+
+The proofs are about calls that return, so they don't cover running out of memory. Three things are checked at run time, and would panic: that a sweep has at most 2^56 rows, that a file is under 2^63 bytes, and that a finished sweep had a header. Stet's own claims about varints and CRCs are assumed.
 
 ## What's only tested
 
-- That the encoder and the decoder give those proved parts the right rows and neighbors, and that levels, gaps, jumps and settings come back from the bytes unchanged. All the rules are tested from end to end on generated sweeps, and the bytes are compared with those of a plain encoder that follows FORMAT.md.
-- That damage is refused. The tests flip each bit of a file, cut it at each byte, and move its frames. The checksums have 32 bits, and don't stop a deliberate forgery.
-- That the decoder always finishes.
+- That damage is refused, and reported in the right place. It's proved only that the function which reads a frame never accepts one unless its checksum matches. The tests flip each bit of a file and expect the exact failure, change bytes in long frames, and move frames. The checksums have 32 bits, and don't stop a deliberate forgery.
+- That a damaged size doesn't make the decoder hold the rest of the file. A row's size has a limit. A header's has none, so the decoder waits until what has come can't be a header, and a forged one can keep it waiting.
+- That memory doesn't grow with the rows. The encoder and the decoder run together under one fixed limit, on 100 rows and on a million.
+- That a row can be read as soon as its bytes are pushed, and that a file can be continued after `finish` has found it cut short.
+- That the bytes are those of FORMAT.md, by comparing them with a plain encoder's. The proofs show that the decoder undoes the encoder, and would still pass if both changed.
+- That coding a restored sweep again loses nothing more.
 
-Size, speed and memory are measured, and a script checks the size of one large sweep.
+Size and speed are measured, and a script checks the size of one large sweep.
