@@ -20,7 +20,8 @@
 - Excavations may overlap, be empty, or run past the last row. One that runs past the last column is refused, so a trench across the start of a full turn takes two.
 - The first and last columns aren't neighbors, even in a full turn.
 - An edge beside a missing return is never a jump.
-- There can be any number of excavations. A header that claims to be longer than it is gets refused once its bytes stop making sense, without waiting for the rest.
+- There can be any number of excavations, in any order. A sweep's time goes with its cells plus its areas.
+- A header that claims to be longer than it is gets refused once its bytes stop making sense, without waiting for the rest.
 - A row of the wrong size is refused, and the encoder can carry on.
 - A sweep may have no rows.
 - Bytes after the end of a sweep are refused.

@@ -81,6 +81,7 @@ The proofs are about calls that return, so they don't cover running out of memor
 - That damage is refused, and reported in the right place. It's proved only that the function which reads a frame never accepts one unless its checksum matches. The tests flip each bit of a file and expect the exact failure, change bytes in long frames, and move frames. The checksums have 32 bits, and don't stop a deliberate forgery.
 - That a damaged size doesn't make the decoder hold the rest of the file. A row's size has a limit. A header's has none, so the decoder waits until what has come can't be a header, and a forged one can keep it waiting.
 - That memory doesn't grow with the rows. The encoder and the decoder run together under one fixed limit, on 100 rows and on a million.
+- That many areas don't make a sweep slow. Half a million, of each shape, are coded under a time limit.
 - That a row can be read as soon as its bytes are pushed, and that a file can be continued after `finish` has found it cut short.
 - That the bytes are those of FORMAT.md, by comparing them with a plain encoder's. The proofs show that the decoder undoes the encoder, and would still pass if both changed.
 - That coding a restored sweep again loses nothing more.

@@ -49,6 +49,7 @@ spec fn CodedRow.follows(self, before: Context) -> Bool {
     and after.cell_models == cells.models
     and after.level_models == levels.models
     and after.rounder == before.rounder
+    and after.excavations == before.excavations.with_row_begun(before.rows_begun)
     and after.rows_begun == before.rows_begun + 1
     and after.outline_above == before.outline
     and after.samples_above == before.samples

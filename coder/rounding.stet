@@ -4,18 +4,6 @@ import ./ladder { Ladder, Limits }
 import ./rules { is_excavated, is_kept }
 import ./settings { Settings, no_return }
 
-// Sets each column's flag to whether that cell of the row is in an excavation.
-pub fn mark_excavations(settings: Settings, row: Size, edit excavated: [Bool]) {
-  require excavated.size == settings.columns
-  proved require settings.find_stray_excavation() is none
-  claim every x in 0..excavated.size { excavated[x] == is_excavated(settings.excavations, row, x) }
-
-  excavated.fill(false)
-  for area in settings.excavations {
-    if area.has_row(row) { excavated[area.first_column..area.end_column()].fill(true) }
-  }
-}
-
 pub type Rounder { general: Ladder, excavation: Ladder }
 
 pub spec fn Rounder.is_for(self, settings: Settings) -> Bool {

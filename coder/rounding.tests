@@ -1,4 +1,4 @@
-import ./settings { Allowance, Area }
+import ./settings { Allowance }
 
 const coarse = Settings {
   columns: 6,
@@ -11,24 +11,6 @@ fn round_trip(settings: Settings, distances: [u32], excavated: [Bool]) -> List<u
   var levels = List.filled(distances.size, u32(0))
   rounder.round(distances, excavated, edit levels)
   rounder.restore(levels, excavated)
-}
-
-test "overlapping and empty excavations mark just their own cells" {
-  settings = Settings {
-    ..coarse,
-    excavations: [
-      Area { first_row: 2, first_column: 3, rows: 0xffff_ffff, columns: 3 },
-      Area { first_row: 1, first_column: 1, rows: 2, columns: 3 },
-      Area { first_row: 0, first_column: 6, rows: 9, columns: 0 },
-      Area { first_row: 0, first_column: 0, rows: 0, columns: 6 },
-    ],
-  }
-
-  var excavated = [true; 6]
-  for row, picture in ["......", ".###..", ".#####", "...###"] {
-    mark_excavations(settings, row, edit excavated)
-    expect excavated[..] == picture.bytes.map(c => c == '#')
-  }
 }
 
 test "an excavation is exact unless it's given a tolerance" {

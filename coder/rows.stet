@@ -4,12 +4,13 @@ part history
 
 import ./cell_codes { CellModels, coded_cells, read_cells, write_cells }
 import ./entropy { Malformed, Reader, Writer, empty_stream, past, stream_of }
+import ./excavations { Excavations }
 import ./jumps { Cell, mark_jumps }
 import ./level_codes { LevelModels, LevelRow, levels_fit, read_levels, write_levels }
 import ./prediction {
   Neighbors, Outline, Reach, Sample, find_reaches, no_prediction_crosses_a_jump, predict, reach_at,
 }
-import ./rounding { Rounder, mark_excavations, rounding_keeps_the_rules }
+import ./rounding { Rounder, rounding_keeps_the_rules }
 import ./rules { are_joined, is_excavated, is_kept, is_row_kept, is_row_marked }
 import ./settings { Columns, Settings, no_return }
 
@@ -24,6 +25,7 @@ pub fn max_row_size(columns: Columns) -> Int { entropy.max_size(14 * columns) }
 type Context {
   settings: Settings,
   rounder: Rounder,
+  excavations: Excavations,
   rows_begun: Size,
   outline: Outline,
   outline_above: Outline,
@@ -34,6 +36,7 @@ type Context {
   level_models: LevelModels,
 }
   claim @settings.find_stray_excavation() is none and @rounder.is_for(@settings)
+  claim @excavations.is_for(@settings) and @excavations.is_before(@rows_begun)
   claim @outline.cells.size == @settings.columns and @outline_above.cells.size == @settings.columns
   claim @samples.size == @settings.columns and @samples_above.size == @settings.columns
   claim @reaches.size == @settings.columns
@@ -48,6 +51,7 @@ fn Context.new(take settings: Settings) -> Context {
   columns = settings.columns
   Context {
     rounder: Rounder(settings),
+    excavations: Excavations(settings),
     settings,
     rows_begun: 0,
     outline: Outline(columns),
@@ -65,7 +69,8 @@ fn Context.begin_row(edit self) {
 
   swap(edit @outline, edit @outline_above)
   swap(edit @samples, edit @samples_above)
-  mark_excavations(@settings, @rows_begun, edit @outline.excavated)
+  @excavations.begin_row(@rows_begun)
+  @excavations.mark(@rows_begun, edit @outline.excavated)
   @rows_begun += 1
 }
 

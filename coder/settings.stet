@@ -21,7 +21,10 @@ pub fn Allowance.at(self, distance: u32) -> Int {
 // A rectangle of cells. Rows and columns count from 0.
 pub data Area { first_row: u32, first_column: u32, rows: u32, columns: u32 }
 
-pub fn Area.has_row(self, row: Size) -> Bool { @first_row <= row < Int(@first_row) + @rows }
+pub fn Area.has_row(self, row: Size) -> Bool { @first_row <= row < @end_row() }
+
+// The row after its last.
+pub fn Area.end_row(self) -> Size { Int(@first_row) + @rows }
 
 // The column after its last.
 pub fn Area.end_column(self) -> Size { Int(@first_column) + @columns }
