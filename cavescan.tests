@@ -51,6 +51,18 @@ test "a file that's cut short anywhere is refused, and can be continued" {
   }
 }
 
+test "once finish has discarded a row, the rest aren't passed off as the sweep" {
+  file = encode(trench, scanned)
+
+  // This is a file that's cut inside its last row, or else a whole one.
+  size = each(file.size - 10, file.size)
+  var decoder = Decoder()
+  decoder.push(file[..size])
+  decoder.finish() catch :truncated {}
+  decoder.push(file[size..])
+  expect decoder.next_row() fails _
+}
+
 // Returns where each frame starts.
 fn frame_offsets(file: [u8]) -> List<Int> {
   var reader = FrameReader(), offsets = List<Int>()
