@@ -92,6 +92,9 @@ pub fn Encoder.finish(take self) -> List<u8> {
 
 // Push the file in chunks of any size, and after each, take rows until there are none.
 pub type Decoder { frames: FrameReader, rows: RowDecoder?, stage: Stage, header_checked: Size }
+  claim every pub method {
+    if (old self).refuses_rows() { @refuses_rows() }
+  }
 
 type Stage = reading | ended | failed(DecodeError)
 
@@ -131,6 +134,8 @@ pub fn Decoder.next_row(edit self) -> Row? fails DecodeError {
     if (old self).is_at(progress) { succeeds and @has_answered(progress, result) }
   }
 
+  claim if (old self).refuses_rows() { fails }
+  claim if fails { @refuses_rows() }
   claim if succeeds and result is not none {
     @frames.unread().size < (old self).frames.unread().size
   }
@@ -150,6 +155,11 @@ pub fn Decoder.finish(edit self) fails DecodeError {
     if (old self).is_at(progress) {
       succeeds == progress.to_come.is_empty() and (fails or @settings() is not none)
     }
+  }
+
+  // The caller goes on from the row that it had reached, or else is given no more.
+  claim every progress: Progress {
+    if (old self).is_at(progress) { @is_at(progress) or @refuses_rows() }
   }
 
   claim terminates

@@ -40,6 +40,9 @@ spec fn Decoder.is_at(self, progress: Progress) -> Bool {
   }
 }
 
+// Whether `next_row` will fail from now on.
+spec fn Decoder.refuses_rows(self) -> Bool { @stage is :failed(_) }
+
 // What `next_row` has to do: return the next row within the rules, or else wait for bytes that are
 // still to come, or else be at the end.
 spec fn Decoder.has_answered(self, before: Progress, answer: Row?) -> Bool {
