@@ -42,7 +42,7 @@ For a sweep that doesn't fit in memory, work a row at a time, as [demo/main.stet
 | `Decoder()`, `decoder.push(bytes)` | Takes the file, in chunks of any size |
 | `decoder.next_row()` | Returns a row's `distances` and `cells`, or none if no row is ready |
 | `decoder.settings()` | Returns the settings, once `next_row` has read them |
-| `decoder.finish()` | Fails unless the file was complete |
+| `decoder.finish()` | Fails unless the file was complete. Take the rows first, since it discards any that are left |
 
 Each row has a checksum. If a card is damaged or the power fails, a `Decoder` returns the rows before that point, and then `next_row` or `finish` fails. The rows after it are lost. A small file can stand for a huge sweep, so pass `max_cells` to `decode` if you don't trust it. [FORMAT.md](FORMAT.md) describes the bytes.
 
@@ -64,8 +64,8 @@ For any settings and any sweep, of `decode(encode(…))` itself, through the rea
 - A file that's cut short anywhere is refused.
 
 For working a row at a time ([cavescan.stet](cavescan.stet)):
-- If a `Decoder` is given what an `Encoder` returned, in chunks of any size, `next_row` never fails. It returns the rows in order, each within the tolerances, and with its gaps and jumps as above.
-- `finish` then succeeds exactly if the whole file was pushed. The proof stops at that first call of `finish`.
+- If a `Decoder` is given what an `Encoder` returned, in chunks of any size, `next_row` never fails before `finish` is called. It returns the rows in order, each within the tolerances, and with its gaps and jumps as above.
+- `finish` then succeeds exactly if the whole file was pushed. After it, the decoder either carries on from the same row, or refuses to return any more.
 
 For predictions ([coder/history.stet](coder/history.stet)):
 - Each level is written with a prediction that depends only on neighbors that the cell reaches without crossing a jump or a missing return.

@@ -91,7 +91,13 @@ pub fn Encoder.finish(take self) -> List<u8> {
 }
 
 // Push the file in chunks of any size, and after each, take rows until there are none.
-pub type Decoder { frames: FrameReader, rows: RowDecoder?, stage: Stage, header_checked: Size }
+pub type Decoder {
+  frames: FrameReader,
+  rows: RowDecoder?,
+  stage: Stage,
+  header_checked: Size,
+  has_discarded_rows: Bool,
+}
   claim every pub method {
     if (old self).refuses_rows() { @refuses_rows() }
   }
@@ -105,7 +111,13 @@ pub fn Decoder.new() -> Decoder {
     }
   }
 
-  Decoder { frames: FrameReader(), rows: none, stage: :reading, header_checked: 0 }
+  Decoder {
+    frames: FrameReader(),
+    rows: none,
+    stage: :reading,
+    header_checked: 0,
+    has_discarded_rows: false,
+  }
 }
 
 pub fn Decoder.push(edit self, bytes: [u8]) {
@@ -143,13 +155,16 @@ pub fn Decoder.next_row(edit self) -> Row? fails DecodeError {
   claim terminates
 
   if @stage is :failed(error) { fail error }
+  if @has_discarded_rows { fail :rows_discarded }
   @read_row() catch error {
     @stage = :failed(error)
     fail error
   }
 }
 
-// Fails unless the whole of one sweep has been pushed. Rows that weren't taken are checked too.
+// Fails unless the whole of one sweep has been pushed. Rows that weren't taken are checked and
+// discarded. If there were any, `next_row` fails from then on, so that the rest can't pass for the
+// sweep.
 pub fn Decoder.finish(edit self) fails DecodeError {
   claim every progress: Progress {
     if (old self).is_at(progress) {
@@ -164,6 +179,8 @@ pub fn Decoder.finish(edit self) fails DecodeError {
 
   claim terminates
 
+  // The flag is off during the loop, since it only keeps rows from the caller.
+  var has_discarded_rows = replace(edit @has_discarded_rows, false)
   spec var taken = 0
   while @next_row() is not none {
     decreases @frames.unread().size
@@ -171,9 +188,11 @@ pub fn Decoder.finish(edit self) fails DecodeError {
       if (old self).is_at(progress) { @is_at(Progress { ..progress, rows: progress.rows + taken }) }
     }
 
+    has_discarded_rows = true
     spec taken += 1
   }
 
+  @has_discarded_rows = has_discarded_rows
   if @stage is :ended { return }
   if not @frames.has_flipped_size() { fail :truncated }
   @stage = :failed(:damaged(@frames.offset))

@@ -60,7 +60,42 @@ test "once finish has discarded a row, the rest aren't passed off as the sweep" 
   decoder.push(file[..size])
   decoder.finish() catch :truncated {}
   decoder.push(file[size..])
-  expect decoder.next_row() fails _
+  expect decoder.next_row() fails :rows_discarded
+  expect decoder.finish() succeeds
+}
+
+type Call = push(u8) | next_row | finish
+
+test "in any order of calls, rows come in turn until finish discards one" (calls: List<Call>) {
+  file = encode(trench, scanned)
+  restored = decode(file).distances
+  row_ends = copy frame_offsets(file)[2..]
+  var decoder = Decoder(), pushed = 0, taken = 0, has_discarded = false
+  for call in calls {
+    is_row_ready = row_ends.count(end => end <= pushed) > taken
+    match call {
+      :push(size) => {
+        chunk = file[pushed..].first_items(size % 40)
+        decoder.push(chunk)
+        pushed += chunk.size
+      }
+      :next_row if has_discarded => expect decoder.next_row() fails :rows_discarded
+      :next_row if is_row_ready => {
+        expect decoder.next_row() is some(row) and row.distances == restored[4 * taken..][..4]
+        taken += 1
+      }
+      :next_row => expect decoder.next_row() is none
+      :finish => {
+        if pushed < file.size {
+          expect decoder.finish() fails :truncated
+        } else {
+          expect decoder.finish() succeeds
+        }
+
+        if is_row_ready { has_discarded = true }
+      }
+    }
+  }
 }
 
 // Returns where each frame starts.

@@ -21,6 +21,7 @@ pub type DecodeError =
   | truncated
   | trailing_bytes(Int)
   | too_large(Size)
+  | rows_discarded
 
 pub DecodeError is Shown {
   fn text(self) -> Text {
@@ -31,6 +32,7 @@ pub DecodeError is Shown {
       :truncated => "the sweep is cut short"
       :trailing_bytes(offset) => "there's more data after the sweep, at byte {offset}"
       :too_large(max_cells) => "the sweep has more cells than max_cells, which is {max_cells}"
+      :rows_discarded => "finish has discarded rows that next_row hadn't taken"
     }
   }
 }

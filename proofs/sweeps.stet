@@ -26,6 +26,7 @@ spec fn Progress.remainder(self, frames_read: Int) -> Remainder {
 // Whether the decoder has read that much of the file, and holds the rest of what was pushed.
 spec fn Decoder.is_at(self, progress: Progress) -> Bool {
   Progress { history, rows, to_come } = progress
+  if @has_discarded_rows { return false }
   if not history.is_valid() or header_bytes(history.settings).size > system.no_limit {
     return false
   }
@@ -41,7 +42,7 @@ spec fn Decoder.is_at(self, progress: Progress) -> Bool {
 }
 
 // Whether `next_row` will fail from now on.
-spec fn Decoder.refuses_rows(self) -> Bool { @stage is :failed(_) }
+spec fn Decoder.refuses_rows(self) -> Bool { @stage is :failed(_) or @has_discarded_rows }
 
 // What `next_row` has to do: return the next row within the rules, or else wait for bytes that are
 // still to come, or else be at the end.
