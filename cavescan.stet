@@ -101,6 +101,10 @@ pub type Decoder {
   claim every pub method {
     if (old self).refuses_rows() { @refuses_rows() }
   }
+  // A failure is final, and no byte that comes after it is kept.
+  claim every pub method {
+    if old @stage is :failed(_) { @stage == old @stage and identical(@frames, old @frames) }
+  }
 
 type Stage = reading | ended | failed(DecodeError)
 
