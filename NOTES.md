@@ -26,6 +26,6 @@
 - A sweep may have no rows.
 - Bytes after the end of a sweep are refused.
 - One flipped bit in a complete file is always reported as damage to its frame, or to the signature. If more bits of a frame's size are wrong, the file may be reported as cut short. By a chance match of a checksum, `finish` reports under 1 in 50 million cut files as damaged.
-- Once a decoder has found damage, every later call fails in the same way. A file that's only cut short can still be continued.
+- Once a decoder has found damage, every later call fails in the same way, and it drops what's pushed. A file that's only cut short can still be continued.
 - `Decoder.finish` checks and discards any rows that weren't taken. If there were any, `next_row` fails with `rows_discarded` from then on, though the rest of the file can still be pushed and checked.
 - Coding a restored sweep again, with the same settings, loses nothing more.

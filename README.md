@@ -72,6 +72,7 @@ For predictions ([coder/history.stet](coder/history.stet)):
 
 For any input, even a forged file:
 - `encode`, `decode`, `add_row`, `next_row` and `Decoder.finish` always end, and `decode` returns no more than `max_cells`.
+- Once a decoder has found damage, it returns no more rows and keeps no more bytes.
 - Nothing indexes out of range, overflows or divides by zero.
 
 The proofs are about calls that return, so they don't cover running out of memory. Three things are checked at run time, and would panic: that a sweep has at most 2^56 rows, that a file is under 2^63 bytes, and that a finished sweep had a header. Stet's own claims about varints and CRCs are assumed.

@@ -131,7 +131,7 @@ pub fn Decoder.push(edit self, bytes: [u8]) {
     }
   }
 
-  @frames.push(bytes)
+  if @stage is not :failed(_) { @frames.push(bytes) }
 }
 
 // Returns none until `next_row` has read the header.
