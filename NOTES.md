@@ -5,6 +5,7 @@
 - **What is a sudden jump?** The caller says, in the same form. It's measured at the farther of two cells that share an edge.
 - **How is an excavation marked?** By rectangles of cells, which are known before the first row. Other shapes take several.
 - **What counts as a point between a ledge and the wall?** Any rounding moves a point a little. Here the middle half of the gap stays empty, even if that takes a finer step than the tolerance asks for.
+- **Should jumps survive a second coding?** Here they're found afresh from the restored distances, so one that's near the limit can be lost or gained. Keeping them would take a call that's given the `cells` too.
 
 ## Rules that must always hold
 1. Every distance comes back within the tolerance for its true range.
@@ -28,4 +29,4 @@
 - One flipped bit in a complete file is always reported as damage to its frame, or to the signature. If more bits of a frame's size are wrong, the file may be reported as cut short. By a chance match of a checksum, `finish` reports under 1 in 50 million cut files as damaged.
 - Once a decoder has found damage, every later call fails in the same way, and it drops what's pushed. A file that's only cut short can still be continued.
 - `Decoder.finish` checks and discards any rows that weren't taken. If there were any, `next_row` fails with `rows_discarded` from then on, though the rest of the file can still be pushed and checked.
-- Coding a restored sweep again, with the same settings, loses nothing more.
+- Coding a restored sweep again, with the same settings, moves no distance.

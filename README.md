@@ -32,6 +32,8 @@ That prints `[8995, 0, 9058, 9100, 9016, 398, 404, 9110]` and `true`. `cells` sa
 
 Choose a `jump` that's more than neighboring cells differ by on one surface, or the file will be larger. Keep it at four times the tolerance or more, since no distance is moved by more than a quarter of it.
 
+Keep the first file of a sweep. If you code its restored distances again, a jump that's near the limit can be lost or gained.
+
 For a sweep that doesn't fit in memory, work a row at a time, as [demo/main.stet](demo/main.stet) does:
 
 | Call | What it does |
@@ -85,6 +87,6 @@ The proofs are about calls that return, so they don't cover running out of memor
 - That many areas don't make a sweep slow. Half a million, of each shape, are coded under a time limit.
 - That a row can be read as soon as its bytes are pushed, and that a file can be continued after `finish` has found it cut short.
 - That the bytes are those of FORMAT.md, by comparing them with a plain encoder's. The proofs show that the decoder undoes the encoder, and would still pass if both changed.
-- That coding a restored sweep again loses nothing more.
+- That coding a restored sweep again moves no distance.
 
 Size and speed are measured, and a script checks the size of one large sweep.

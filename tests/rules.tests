@@ -74,10 +74,23 @@ test "the rules hold in a trench of many areas" {
   expect_rules(winding_trench(300), List.filled_by(12 * 300, _ => u32(5000 + rng.below(200))))
 }
 
-test "coding a restored sweep again loses nothing more" (seed: Int) {
+test "coding a restored sweep again moves no distance" (seed: Int) {
   made = scene(seed)
   restored = decode(encode(made.settings, made.distances)).distances
   expect decode(encode(made.settings, restored)).distances == restored
+}
+
+// The encoder is only given distances, so it marks the jumps that the restored ones have.
+test "coding a restored sweep again can unmark a jump that was barely one" {
+  settings = Settings {
+    columns: 2,
+    tolerance: Allowance { fixed: 20 },
+    jump: Allowance { fixed: 500 },
+  }
+
+  once = decode(encode(settings, [1000, 1501]))
+  expect once.distances == [1005, 1497] and once.cells[1].has_jump_left()
+  expect not decode(encode(settings, once.distances)).cells[1].has_jump_left()
 }
 
 // If any prediction crossed the ledge's long, ragged edge, a deeper gap would cost more bytes.
