@@ -287,7 +287,7 @@ pub fn decode(bytes: [u8], max_cells: Size = system.default_decode_limit) -> Swe
     }
   }
 
-  claim if succeeds { result.cells.size <= max_cells }
+  claim if succeeds { result.distances.size == result.cells.size <= max_cells }
 
   // A file that's cut short anywhere is refused.
   claim every history: History {
