@@ -1,6 +1,6 @@
 # cavescan
 
-A Stet package that codes a laser scanner's sweep in few bytes. It marks the sudden jumps between surfaces, predicts each distance from its own surface, and rounds with a step that grows with range. It holds two rows at a time, and returns each row's bytes at once.
+A Stet package that codes a laser scanner's sweep in few bytes. It marks the sudden jumps between surfaces, predicts each distance from its own surface, and rounds with a step that grows with range. It holds two rows at a time, besides the list of excavations, and returns each row's bytes at once.
 
 ## Using it
 
@@ -74,7 +74,7 @@ For predictions ([coder/history.stet](coder/history.stet)):
 
 For any input, even a forged file:
 - `encode`, `decode`, `add_row`, `next_row` and `Decoder.finish` always end, and `decode` returns no more than `max_cells`.
-- Once a decoder has found damage, it returns no more rows and keeps no more bytes.
+- Once a decoder has reported damage, it returns no more rows and keeps no more bytes.
 - Nothing indexes out of range, overflows or divides by zero.
 
 The proofs are about calls that return, so they don't cover running out of memory. Three things are checked at run time, and would panic: that a sweep has at most 2^56 rows, that a file is under 2^63 bytes, and that a finished sweep had a header. Stet's own claims about varints and CRCs are assumed.
@@ -85,7 +85,7 @@ The proofs are about calls that return, so they don't cover running out of memor
 - That a damaged size doesn't make the decoder hold the rest of the file. A row's size has a limit. A header's has none, so the decoder waits until what has come can't be a header, and a forged one can keep it waiting.
 - That memory doesn't grow with the rows. The encoder and the decoder run together under one fixed limit, on 100 rows and on a million.
 - That many areas don't make a sweep slow. Half a million, of each shape, are coded under a time limit.
-- That a row can be read as soon as its bytes are pushed, and that a file can be continued after `finish` has found it cut short.
+- That a row can be read as soon as its bytes are pushed, and that a file can be continued after `finish` has found it cut short, if its rows had been taken.
 - That the bytes are those of FORMAT.md, by comparing them with a plain encoder's. The proofs show that the decoder undoes the encoder, and would still pass if both changed.
 - That coding a restored sweep again moves no distance.
 
