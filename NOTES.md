@@ -8,7 +8,7 @@
 - **Should jumps survive a second coding?** Here they're found afresh from the restored distances, so one that's near the limit can be lost or gained. Keeping them would take a call that's given the `cells` too.
 - **Should `finish` succeed when rows weren't taken?** Here it does, so that a file can be checked without reading it. But a caller who stops taking rows too soon isn't told. It could fail instead.
 - **Should a frame's size have its own checksum?** That takes a version 2 of the format. Without one, a spoiled size can be called a cut, and a rare cut can be called damage and then can't be continued. Neither gives wrong rows.
-- **Must forged files be handled safely?** Here they're only kept from crashing or hanging the package. A forged header can make a `Decoder` hold all that's pushed, and a forged row can mark a jump on the grid's outer edge. Stopping those takes a limit on areas, and a check of each row's marks.
+- **Must forged files be handled safely?** Here they're only kept from causing a panic or an endless loop. A forged header can make a `Decoder` hold all that's pushed, and a forged row can mark a jump on the grid's outer edge. Stopping those takes a limit on areas, and a check of each row's marks.
 
 ## Rules that must always hold
 1. Every distance comes back within the tolerance for its true range.

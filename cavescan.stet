@@ -144,7 +144,7 @@ pub fn Decoder.settings(self) -> read Settings? {
 }
 
 // Returns none if it needs more bytes, or the sweep has ended. A row is only returned once its
-// checksum has matched. After a failure, every later call fails in the same way.
+// checksum has matched. Once the file is found to be bad, every later call fails in the same way.
 pub fn Decoder.next_row(edit self) -> Row? fails DecodeError {
   claim every progress: Progress {
     if (old self).is_at(progress) { succeeds and @has_answered(progress, result) }
