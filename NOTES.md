@@ -1,14 +1,7 @@
 # Notes
 
 ## Open questions about the spec
-- **What is a tolerance?** The spec gives no formula. Here it's a fixed amount plus parts per million of the true distance, as on a scanner's data sheet.
-- **What is a sudden jump?** The caller says, in the same form. It's measured at the farther of two cells that share an edge.
-- **How is an excavation marked?** By rectangles of cells, which are known before the first row. Other shapes take several.
-- **What counts as a point between a ledge and the wall?** Any rounding moves a point a little. Here the middle half of the gap stays empty, even if that takes a finer step than the tolerance asks for.
-- **Should jumps survive a second coding?** Here they're found afresh from the restored distances, so one that's near the limit can be lost or gained. Keeping them would take a call that's given the `cells` too.
-- **Should `finish` succeed when rows weren't taken?** Here it does, so that a file can be checked without reading it. But a caller who stops taking rows too soon isn't told. It could fail instead.
-- **Should a frame's size have its own checksum?** That takes a version 2 of the format. Without one, a spoiled size can be called a cut, and a rare cut can be called damage and then can't be continued. Neither gives wrong rows.
-- **Must forged files be handled safely?** Here they're only kept from causing a panic or an endless loop. A forged header can make a `Decoder` hold all that's pushed, and a forged row can mark a jump on the grid's outer edge. Stopping those takes a limit on areas, and a check of each row's marks.
+- **Should a second copy of a strip fill in for a damaged first one?** A repeated strip is to be skipped, but a row is to come back whenever its strip is intact through it. Here only the rows that were already given are skipped, so a write that was cut off and tried again loses nothing.
 
 ## Rules that must always hold
 1. Every distance comes back within the tolerance for its true range.
@@ -16,10 +9,18 @@
 3. A cell with no return comes back with no return, and no other cell does.
 4. No point appears in the air between a ledge and the wall behind it.
 5. No distance is predicted from the other side of a marked jump.
-6. A damaged or unfinished file is refused, and never read as a different cave.
+6. Ordinary reading refuses a damaged or unfinished file, and never reads it as a different cave.
 7. Coding a sweep row by row takes no more memory for a tall sweep than for a short one.
+8. Every row that salvage gives is exactly the row of that number in the undamaged file. A lost row is never made up, or passed off as missing returns.
+9. Damage costs only rows of the strips that it touches, so long as the settings are known and the strips are in order.
+10. Strips change no restored distance or jump mark.
 
 ## Other rules
+- A tolerance is a fixed amount plus parts per million of the true distance.
+- The caller says what a jump is, in the same form. It's measured at the farther of two cells that share an edge.
+- An excavation is marked by rectangles of cells, which are known before the first row.
+- The middle half of the gap between a ledge and the wall stays empty, even if that takes a finer step than the tolerance asks for.
+- A row has at most 1,048,576 columns.
 - An excavation that's given no tolerance is stored exactly.
 - Excavations may overlap, be empty, or run past the last row. One that runs past the last column is refused, so a trench across the start of a full turn takes two.
 - The first and last columns aren't neighbors, even in a full turn.
@@ -31,5 +32,23 @@
 - Bytes after the end of a sweep are refused.
 - One flipped bit in a complete file is always reported as damage to its frame, or to the signature. If more bits of a frame's size are wrong, the file may be reported as cut short. By a chance match of a checksum, `finish` reports under 1 in 50 million cut files as damaged.
 - Once a decoder has found damage, every later call fails in the same way, and it drops what's pushed. A file that's only cut short can still be continued.
-- `Decoder.finish` checks and discards any rows that weren't taken. If there were any, `next_row` fails with `rows_discarded` from then on, though the rest of the file can still be pushed and checked.
-- Coding a restored sweep again, with the same settings, moves no distance.
+- `Decoder.finish` checks and discards any rows that weren't taken, and still succeeds. If there were any, `next_row` fails with `rows_discarded` from then on, though the rest of the file can still be pushed and checked.
+- Coding a restored sweep again, with the same settings, moves no distance. Its jumps are found afresh, so one that's near the limit can be lost or gained.
+- A forged file is only kept from causing a panic or an endless loop. A forged header can make a reader hold all that's pushed, and a forged row can mark a jump on the grid's outer edge.
+
+### Strips
+- Settings may ask for strips, by a height of at least one row and a 64-bit sweep number. Strips are counted from row 0, and the last may be short.
+- Each row's bytes are still returned at once, and the number of rows needn't be known beforehand.
+- Strips of 64 rows add at most 5% to the demo's file.
+- A file with strips is in version 2 of the format, and one without is in version 1. Ordinary reading takes both, and is as strict with each.
+
+### Salvage
+- It gives each row that it can, with its number, and each run of lost rows. They come in rising order, each row once, and neighboring losses are one run. How the bytes are cut into chunks makes no difference.
+- At the end it gives the number of rows, or none if the file's end can't be read. Then no loss is reported after the last row found.
+- Whatever bytes were changed, removed or inserted, a row comes back if its strip is intact from the strip's start through that row.
+- A strip that's repeated gives no row twice, and one that comes after a row of a later strip is skipped. Bytes after the sweep's end are ignored.
+- Anything from a sweep with another number or other settings counts as damage.
+- A file without strips is one strip.
+- If the settings at the file's start are damaged, it fails, unless the caller supplies them. Then the bytes may begin anywhere. Supplied settings are refused if they have no strips, or an excavation past the last column.
+- Given a first row and a count, it gives only the rows and losses in that range, which may be empty or run past the last row. With strips of 64, the last 100 of the benchmark's 10,000 rows take under a tenth of the time that all do.
+- Its memory grows with neither the rows nor the length of the damage. Its time goes with the bytes, cells and areas, however many strips there are, even on a card full of junk.
