@@ -12,7 +12,7 @@ part proofs/sweeps
 
 import system
 import ./coder/frames { FrameReader, FrameWriter, Remainder, file_bytes }
-import ./coder/header { can_start_header, header_bytes, header_of, read_header }
+import ./coder/header { can_start_header, header_bytes, header_of, read_header, version_of }
 import ./coder/jumps
 import ./coder/rows { History, RowDecoder, RowEncoder, max_row_size }
 import ./coder/rules { one_more_row, row_of }
@@ -26,6 +26,8 @@ pub type DecodeError = frames.DecodeError
 pub type PartsPerMillion = settings.PartsPerMillion
 pub type Row = rows.Row
 pub type Settings = settings.Settings
+pub type StripHeight = settings.StripHeight
+pub type Strips = settings.Strips
 
 pub const no_return: u32 = settings.no_return
 pub const max_columns = settings.max_columns
@@ -45,6 +47,7 @@ pub EncodeError is Shown {
 // Write out what each call returns, in order, and that's the file.
 pub unique type Encoder { rows: RowEncoder, frames: FrameWriter }
   claim @frames.payloads == payloads_of(@rows.history)
+  claim @frames.version == version_of(@rows.history.settings)
 
 // An excavation that's off the grid is refused, since its owner may expect it to wrap around.
 pub fn Encoder.new(take settings: Settings) -> Encoder fails EncodeError {
@@ -57,7 +60,7 @@ pub fn Encoder.new(take settings: Settings) -> Encoder fails EncodeError {
   }
 
   if settings.find_stray_excavation() is some(index) { fail :stray_excavation(index) }
-  var frames = FrameWriter()
+  var frames = FrameWriter(version_of(settings))
   frames.put(header_of(settings))
   Encoder { rows: RowEncoder(settings), frames }
 }
@@ -232,7 +235,8 @@ fn Decoder.read_settings(edit self) fails DecodeError {
   }
 
   frame = @frames.next(system.no_limit) else return @check_partial_header()
-  @rows = RowDecoder(read_header(frame.payload) catch _ { fail :damaged(frame.offset) })
+  @rows =
+    RowDecoder(read_header(frame.payload, @frames.version) catch _ { fail :damaged(frame.offset) })
 }
 
 // A header can have any size, so a damaged size could make the decoder hold the whole file while it
@@ -240,7 +244,7 @@ fn Decoder.read_settings(edit self) fails DecodeError {
 fn Decoder.check_partial_header(edit self) fails DecodeError {
   partial = @frames.partial_payload()
   if partial.is_empty() or partial.size < 2 * @header_checked { return }
-  if not can_start_header(partial) { fail :damaged(@frames.offset) }
+  if not can_start_header(partial, @frames.version) { fail :damaged(@frames.offset) }
   @header_checked = partial.size
 }
 

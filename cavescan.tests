@@ -12,6 +12,20 @@ test "an empty sweep keeps its settings" {
   expect decode(encode(trench, [])) == Sweep { settings: trench, distances: [], cells: [] }
 }
 
+const striped = Settings { ..trench, strips: Strips { rows: 2, sweep_number: 7 } }
+
+test "strips take version 2, and come back with the settings" {
+  expect encode(trench, scanned)[4] == 1 and encode(striped, scanned)[4] == 2
+  expect decode(encode(striped, scanned)).settings == striped
+}
+
+// No checksum covers the version, but a header of one has the wrong count of numbers for the other.
+test "a file that's changed to the other version is refused" {
+  var file = encode(each(trench, striped), scanned)
+  file[4] = 3 - file[4]
+  expect decode(file) fails :damaged(5)
+}
+
 test "each row can be read as soon as it's written" {
   var encoder = Encoder(trench), decoder = Decoder(), restored = List<u32>()
   expect decoder.settings() is none
@@ -186,7 +200,7 @@ test "bytes after the end are refused" {
 }
 
 test "a decoder doesn't carry on after a bad row with a good checksum" {
-  var writer = FrameWriter(), encoder = RowEncoder(trench), decoder = Decoder()
+  var writer = FrameWriter(1), encoder = RowEncoder(trench), decoder = Decoder()
   writer.put(header_of(trench))
   decoder.push(writer.take_ready())
   writer.put([1, 2, 3])
@@ -203,7 +217,7 @@ test "max_cells limits the result" {
 
 // Damage to a file stops at a checksum, so only forged frames reach the code behind it.
 test "a forged row is refused, or has gaps just where it says" (junk: List<u8>, flips: List<u16>) {
-  var writer = FrameWriter(), encoder = RowEncoder(trench)
+  var writer = FrameWriter(1), encoder = RowEncoder(trench)
   writer.put(header_of(trench))
   writer.put(encoder.encode(scanned[..4]))
   var forged = junk + encoder.encode(scanned[4..8])
@@ -216,12 +230,12 @@ test "a forged row is refused, or has gaps just where it says" (junk: List<u8>, 
 }
 
 test "a forged header, or a level that's off the ladder, is refused" {
-  var writer = FrameWriter()
+  var writer = FrameWriter(1)
   writer.put([0])
   expect decode(writer.take_ready()) fails :damaged(5)
 
   var exact = RowEncoder(Settings { ..trench, tolerance: Allowance {} })
-  writer = FrameWriter()
+  writer = FrameWriter(1)
   writer.put(header_of(trench))
   writer.put(exact.encode([1_000_000, 0, 0, 0]))
   expect decode(writer.take_ready()) fails :damaged(24)

@@ -9,9 +9,11 @@ import leb128
 import ./arrival { agrees }
 
 const magic: [u8] = "CAVE"
-const version: u8 = 1
 const signature_size = 5
 const checksum_size = 4
+
+// Version 2 is for a sweep with strips.
+pub type Version = u8 where 1 <= it <= 2
 
 // An offset counts bytes from the start of the file. `too_large` holds the limit that was passed.
 pub type DecodeError =
@@ -27,7 +29,7 @@ pub DecodeError is Shown {
   fn text(self) -> Text {
     match self {
       :not_a_sweep => "this isn't a coded sweep"
-      :unknown_version(found) => "the sweep is in version {found} of the format, and not {version}"
+      :unknown_version(found) => "the sweep is in version {found} of the format, and not 1 or 2"
       :damaged(offset) => "the sweep is damaged, in the frame that starts at byte {offset}"
       :truncated => "the sweep is cut short"
       :trailing_bytes(offset) => "there's more data after the sweep, at byte {offset}"
@@ -39,7 +41,7 @@ pub DecodeError is Shown {
 
 // ## What's written
 
-spec fn signature() -> List<u8> { magic + [version] }
+spec fn signature(version: Version) -> List<u8> { magic + [version] }
 
 // The running checksum leaves out the earlier checksums. A CRC that's fed its own value always
 // comes to the same number, and would forget all that came before.
@@ -63,7 +65,9 @@ spec fn checksum_after_all(checksum: u32, payloads: [List<u8>]) -> u32 {
   checksum_after_all(checksum_after(checksum, first), payloads[1..])
 }
 
-pub spec fn file_bytes(payloads: [List<u8>]) -> List<u8> { signature() + frames_bytes(0, payloads) }
+pub spec fn file_bytes(version: Version, payloads: [List<u8>]) -> List<u8> {
+  signature(version) + frames_bytes(0, payloads)
+}
 
 proof fn one_more_frame(checksum: u32, payloads: [List<u8>], last: [u8]) {
   spec before = checksum_after_all(checksum, payloads)
@@ -82,15 +86,17 @@ proof fn one_more_frame(checksum: u32, payloads: [List<u8>], last: [u8]) {
 pub type FrameWriter {
   checksum: u32,
   ready: List<u8>,
+  pub readonly version: ProofOnly<Version>,
   pub readonly payloads: ProofOnly<List<List<u8>>> = proof_only([]),
   pub readonly taken: ProofOnly<List<u8>> = proof_only([]),
 }
-  claim @taken + @ready == file_bytes(@payloads) and @checksum == checksum_after_all(0, @payloads)
+  claim @taken + @ready == file_bytes(@version, @payloads)
+    and @checksum == checksum_after_all(0, @payloads)
 
-pub fn FrameWriter.new() -> FrameWriter {
-  claim result.payloads.is_empty() and result.taken.is_empty()
+pub fn FrameWriter.new(version: Version) -> FrameWriter {
+  claim result.version == version and result.payloads.is_empty() and result.taken.is_empty()
 
-  FrameWriter { checksum: 0, ready: magic + [version] }
+  FrameWriter { checksum: 0, ready: magic + [version], version: proof_only(version) }
 }
 
 pub fn FrameWriter.put(edit self, payload: [u8]) {
@@ -108,7 +114,7 @@ pub fn FrameWriter.put(edit self, payload: [u8]) {
 // Returns the file's next bytes.
 pub fn FrameWriter.take_ready(edit self) -> List<u8> {
   claim @payloads == old @payloads and @taken == old @taken + result
-  claim @taken == file_bytes(@payloads)
+  claim @taken == file_bytes(@version, @payloads)
 
   @taken = proof_only(@taken + @ready)
   replace(edit @ready, [])
@@ -116,19 +122,26 @@ pub fn FrameWriter.take_ready(edit self) -> List<u8> {
 
 // ## Reading
 
-// `buffer[used..]` hasn't been read, and starts `offset` bytes into the file.
-pub type FrameReader { buffer: List<u8>, used: Size, pub readonly offset: Int, checksum: u32 }
-  where used <= buffer.size
+// `buffer[used..]` hasn't been read, and starts `offset` bytes into the file. `version` is the
+// file's once the signature has been read.
+pub type FrameReader {
+  buffer: List<u8>,
+  used: Size,
+  pub readonly offset: Int,
+  checksum: u32,
+  pub readonly version: Version = 1,
+} where used <= buffer.size
   claim @offset >= 0
 
 pub spec fn FrameReader.unread(self) -> List<u8> { @buffer[@used..] }
 
 // The payloads that a file has left, and those of its bytes that have yet to be pushed.
-pub spec data Remainder { payloads: List<List<u8>>, to_come: List<u8> }
+pub spec data Remainder { version: Version, payloads: List<List<u8>>, to_come: List<u8> }
 
 pub spec fn FrameReader.awaits(self, rest: Remainder) -> Bool {
-  start: List<u8> = if @offset == 0 { signature() } else { [] }
-  @unread() + rest.to_come == start + frames_bytes(@checksum, rest.payloads)
+  start: List<u8> = if @offset == 0 { signature(rest.version) } else { [] }
+  (@offset == 0 or @version == rest.version)
+    and @unread() + rest.to_come == start + frames_bytes(@checksum, rest.payloads)
 }
 
 pub fn FrameReader.new() -> FrameReader {
@@ -172,7 +185,7 @@ pub fn FrameReader.next(edit self, max_size: Int) -> Frame? fails DecodeError {
   }
 
   if @offset == 0 {
-    if not has_signature(@buffer[@used..]) { return none }
+    @version = try read_signature(@buffer[@used..])
     @skip(signature_size)
   }
 
@@ -276,10 +289,9 @@ fn FrameReader.skip(edit self, size: Size) {
   @offset = @offset.checked_add(size) else panic("no file has 2^63 bytes")
 }
 
-// Returns false if it's too soon to tell.
-fn has_signature(bytes: [u8]) -> Bool fails DecodeError {
+// Returns none if it's too soon to tell.
+fn read_signature(bytes: [u8]) -> Version? fails DecodeError {
   if not magic.starts_with(bytes.first_items(magic.size)) { fail :not_a_sweep }
-  if bytes.size < signature_size { return false }
-  if bytes[magic.size] != version { fail :unknown_version(bytes[magic.size]) }
-  true
+  if bytes.size < signature_size { return none }
+  Version.of(bytes[magic.size]) else fail :unknown_version(bytes[magic.size])
 }

@@ -1,5 +1,5 @@
 fn file_of(payloads: [List<u8>]) -> List<u8> {
-  var writer = FrameWriter()
+  var writer = FrameWriter(1)
   for payload in payloads { writer.put(payload) }
   writer.take_ready()
 }
@@ -29,7 +29,7 @@ test "a frame that's lost, repeated or moved is noticed" {
 
 test "another kind of file is refused at once" {
   expect payloads_in("P") fails :not_a_sweep
-  expect payloads_in(concat(["CAVE", [2]])) fails :unknown_version(2)
+  expect payloads_in(concat(["CAVE", [3]])) fails :unknown_version(3)
 }
 
 test "an impossible size is refused without waiting for it" {
@@ -38,7 +38,7 @@ test "an impossible size is refused without waiting for it" {
 }
 
 test "the reader lets go of what it has read" {
-  var writer = FrameWriter(), reader = FrameReader()
+  var writer = FrameWriter(1), reader = FrameReader()
   for _ in 0..1000 {
     writer.put([1, 2, 3])
     reader.push(writer.take_ready())

@@ -1,11 +1,16 @@
 // Writes the settings as a list of varints, so that a file can be read with nothing else.
 
 import leb128
-import ./settings { Allowance, Area, Columns, PartsPerMillion, Settings }
+import ./settings { Allowance, Area, Columns, PartsPerMillion, Settings, StripHeight, Strips }
+import ./frames { Version }
 import ./arrival { agrees, is_start_of }
 
 // `unfinished` bytes end too soon, and `invalid` ones can't be the start of any header.
 pub type HeaderError = unfinished | invalid
+
+pub fn version_of(settings: Settings) -> Version {
+  if settings.strips is none { 1 } else { 2 }
+}
 
 spec fn allowance_bytes(allowance: Allowance) -> List<u8> {
   leb128.encoding(allowance.fixed) + leb128.encoding(allowance.ppm)
@@ -18,11 +23,18 @@ spec fn area_bytes(area: Area) -> List<u8> {
   )
 }
 
+spec fn strips_bytes(chosen: Strips?) -> List<u8> {
+  strips = chosen else return []
+  leb128.encoding(strips.rows) + leb128.encoding(strips.sweep_number)
+}
+
 pub spec fn header_bytes(settings: Settings) -> List<u8> {
-  leb128.encoding(settings.columns) + (
-    allowance_bytes(settings.tolerance) + (
-      allowance_bytes(settings.excavation_tolerance)
-        + (allowance_bytes(settings.jump) + settings.excavations.flat_map(area_bytes))
+  strips_bytes(settings.strips) + (
+    leb128.encoding(settings.columns) + (
+      allowance_bytes(settings.tolerance) + (
+        allowance_bytes(settings.excavation_tolerance)
+          + (allowance_bytes(settings.jump) + settings.excavations.flat_map(area_bytes))
+      )
     )
   )
 }
@@ -31,6 +43,11 @@ pub fn header_of(settings: Settings) -> List<u8> {
   claim result == header_bytes(settings)
 
   var bytes = List<u8>()
+  if settings.strips is some(strips) {
+    leb128.put(edit bytes, u64(strips.rows))
+    leb128.put(edit bytes, strips.sweep_number)
+  }
+
   leb128.put(edit bytes, u64(settings.columns))
   put_allowance(edit bytes, settings.tolerance)
   put_allowance(edit bytes, settings.excavation_tolerance)
@@ -61,16 +78,19 @@ fn put_area(edit bytes: List<u8>, area: Area) {
   leb128.put(edit bytes, area.columns)
 }
 
-pub fn read_header(bytes: [u8]) -> Settings fails HeaderError {
+pub fn read_header(bytes: [u8], version: Version) -> Settings fails HeaderError {
   claim if succeeds { result.find_stray_excavation() is none }
   claim every written: Settings {
-    if written.find_stray_excavation() is none and is_start_of(bytes, header_bytes(written)) {
+    if written.find_stray_excavation() is none
+        and version_of(written) == version
+        and is_start_of(bytes, header_bytes(written)) {
       not fails :invalid
         and (bytes.size < header_bytes(written).size or succeeds and result == written)
     }
   }
 
   var at = 0
+  strips = read_strips(bytes, edit at, version)
   columns = Columns.of(read_field(bytes, edit at)) else fail :invalid
   tolerance = read_allowance(bytes, edit at)
   excavation_tolerance = read_allowance(bytes, edit at)
@@ -81,7 +101,25 @@ pub fn read_header(bytes: [u8]) -> Settings fails HeaderError {
     jump,
     excavation_tolerance,
     excavations: read_areas(bytes[at..], columns),
+    strips,
   }
+}
+
+fn read_strips(bytes: [u8], edit at: Int, version: Version) -> Strips? fails HeaderError {
+  claim every written: Strips? {
+    part = strips_bytes(written)
+    if (written is none) == (version == 1) and agrees(bytes, old at, part) {
+      if old at + part.size > bytes.size {
+        fails :unfinished
+      } else {
+        succeeds and result == written and at == old at + part.size
+      }
+    }
+  }
+
+  if version == 1 { return none }
+  rows = StripHeight.of(read_number(bytes, edit at)) else fail :invalid
+  Strips { rows, sweep_number: read_number(bytes, edit at) }
 }
 
 fn read_areas(bytes: [u8], columns: Columns) -> List<Area> fails HeaderError {
@@ -115,14 +153,16 @@ fn read_areas(bytes: [u8], columns: Columns) -> List<Area> fails HeaderError {
   areas
 }
 
-pub fn can_start_header(bytes: [u8]) -> Bool {
+pub fn can_start_header(bytes: [u8], version: Version) -> Bool {
   claim every written: Settings {
-    if written.find_stray_excavation() is none and is_start_of(bytes, header_bytes(written)) {
+    if written.find_stray_excavation() is none
+        and version_of(written) == version
+        and is_start_of(bytes, header_bytes(written)) {
       result
     }
   }
 
-  _ = read_header(bytes) catch error { return error == :unfinished }
+  _ = read_header(bytes, version) catch error { return error == :unfinished }
   true
 }
 
@@ -175,10 +215,24 @@ fn read_field(bytes: [u8], edit at: Int) -> u32 fails HeaderError {
     }
   }
 
-  number = leb128.read(bytes, edit at) else {
+  u32.of(read_number(bytes, edit at)) else fail :invalid
+}
+
+fn read_number(bytes: [u8], edit at: Int) -> u64 fails HeaderError {
+  claim if succeeds { old at < at <= bytes.size }
+  claim every written: u64 {
+    part = leb128.encoding(written)
+    if agrees(bytes, old at, part) {
+      if old at + part.size > bytes.size {
+        fails :unfinished
+      } else {
+        succeeds and result == written and at == old at + part.size
+      }
+    }
+  }
+
+  leb128.read(bytes, edit at) else {
     if at > bytes.size - leb128.max_size { fail :unfinished }
     fail :invalid
   }
-
-  u32.of(number) else fail :invalid
 }

@@ -35,6 +35,16 @@ pub const max_columns = 1 << 20
 
 pub type Columns = Int where 1 <= it <= max_columns
 
+pub type StripHeight = Int where it >= 1
+
+// Strips can be read apart from each other, so damage to one costs no rows of the others.
+pub data Strips {
+  // How many rows each has, counting from row 0. The last may have fewer.
+  rows: StripHeight,
+  // Tells this sweep from older ones on the same card, so give each sweep a new one.
+  sweep_number: u64,
+}
+
 pub data Settings {
   // How many cells each row has.
   columns: Columns,
@@ -46,6 +56,8 @@ pub data Settings {
   excavations: List<Area> = [],
   // The default is to lose nothing.
   excavation_tolerance: Allowance = Allowance {},
+  // Without them, damage costs every later row.
+  strips: Strips? = none,
 }
 
 // Returns the index of the first excavation that reaches past the last column.

@@ -8,7 +8,9 @@ spec fn payloads_of(history: History) -> List<List<u8>> {
 }
 
 // The whole file, once the encoder has finished.
-spec fn file_of(history: History) -> List<u8> { file_bytes(payloads_of(history) + [[]]) }
+spec fn file_of(history: History) -> List<u8> {
+  file_bytes(version_of(history.settings), payloads_of(history) + [[]])
+}
 
 // Whether an encoder could have done this, and its file isn't too large for any list to hold.
 spec fn is_readable(history: History) -> Bool {
@@ -20,7 +22,11 @@ spec data Progress { history: History, rows: Int, to_come: List<u8> }
 
 spec fn Progress.remainder(self, frames_read: Int) -> Remainder {
   payloads = payloads_of(@history) + [[]]
-  Remainder { payloads: payloads[frames_read.clamp(0, payloads.size)..], to_come: @to_come }
+  Remainder {
+    version: version_of(@history.settings),
+    payloads: payloads[frames_read.clamp(0, payloads.size)..],
+    to_come: @to_come,
+  }
 }
 
 // Whether the decoder has read that much of the file, and holds the rest of what was pushed.
