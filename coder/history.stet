@@ -10,6 +10,35 @@ pub spec type CodedRow {
   context: Context,
 }
 
+// All that a row's coding takes from the rows above it.
+spec data Memory {
+  outline: Outline,
+  samples: List<Sample>,
+  cell_models: CellModels,
+  level_models: LevelModels,
+}
+
+// What the next row takes, which is nothing if it starts a strip.
+spec fn Context.memory(self) -> Memory {
+  claim result.outline.cells.size == @settings.columns and result.samples.size == @settings.columns
+
+  if not @settings.starts_strip(@rows_begun) {
+    return Memory {
+      outline: @outline,
+      samples: @samples,
+      cell_models: @cell_models,
+      level_models: @level_models,
+    }
+  }
+
+  Memory {
+    outline: Outline(@settings.columns),
+    samples: range_list(0, @settings.columns).map(_ => Sample {}),
+    cell_models: CellModels(),
+    level_models: LevelModels(),
+  }
+}
+
 // Whether the row's cells and levels are the true distances' jumps and roundings.
 spec fn CodedRow.is_true(self, y: Int, above: [u32]) -> Bool {
   Context { settings, rounder, outline, .. } = @context
@@ -26,7 +55,7 @@ spec fn CodedRow.input(self, before: Context) -> LevelRow {
   require before.settings == @context.settings, @levels.size == @context.settings.columns
 
   LevelRow {
-    above: before.samples,
+    above: before.memory().samples,
     cells: @context.outline.cells,
     reaches: @context.reaches,
     levels: @levels,
@@ -43,19 +72,20 @@ spec fn CodedRow.follows(self, before: Context) -> Bool {
   }
 
   input = @input(before)
-  cells = coded_cells(before.cell_models, before.outline.cells, after.outline.cells)
-  levels = input.coded(before.level_models, 0)
+  cells =
+    coded_cells(before.memory().cell_models, before.memory().outline.cells, after.outline.cells)
+  levels = input.coded(before.memory().level_models, 0)
   past(past(stream_of(@bytes), cells.spans), levels.spans) == empty_stream()
     and after.cell_models == cells.models
     and after.level_models == levels.models
     and after.rounder == before.rounder
     and after.excavations == before.excavations.with_row_begun(before.rows_begun)
     and after.rows_begun == before.rows_begun + 1
-    and after.outline_above == before.outline
-    and after.samples_above == before.samples
+    and after.outline_above == before.memory().outline
+    and after.samples_above == before.memory().samples
     and every x in 0..columns {
       after.outline.excavated[x] == is_excavated(after.settings.excavations, before.rows_begun, x)
-        and after.reaches[x] == reach_at(before.outline, after.outline, x)
+        and after.reaches[x] == reach_at(before.memory().outline, after.outline, x)
         and after.samples[x] == input.sample(x)
     }
 }
@@ -142,7 +172,7 @@ pub proof fn predictions_stay_on_their_surface(
 
   prove if y > 0 { history.rows[y - 1].is_true(y - 1, history.above(y - 1)) }
   no_prediction_crosses_a_jump(
-    history.context_before(y).outline,
+    history.context_before(y).memory().outline,
     history.rows[y].context.outline,
     x,
     changed,

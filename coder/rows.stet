@@ -67,11 +67,21 @@ fn Context.new(take settings: Settings) -> Context {
 fn Context.begin_row(edit self) {
   claim @settings.columns == old @settings.columns
 
+  if @settings.starts_strip(@rows_begun) { @forget_earlier_rows() }
   swap(edit @outline, edit @outline_above)
   swap(edit @samples, edit @samples_above)
   @excavations.begin_row(@rows_begun)
   @excavations.mark(@rows_begun, edit @outline.excavated)
   @rows_begun += 1
+}
+
+// A strip is coded as if nothing had returned above it. The jumps along its top edge aren't lost,
+// since the encoder marks them from the true distances, and they're among the strip's own cells.
+fn Context.forget_earlier_rows(edit self) {
+  @outline = Outline(@settings.columns)
+  @samples.fill(Sample {})
+  @cell_models = CellModels()
+  @level_models = LevelModels()
 }
 
 pub type RowEncoder {

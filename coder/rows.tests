@@ -1,4 +1,4 @@
-import ./settings { Allowance, Area }
+import ./settings { Allowance, Area, Strips }
 
 const trench = Settings {
   columns: 4,
@@ -21,6 +21,18 @@ test "rows come back rounded, with their gaps and jumps" {
 
   expect decoder.decode(encoder.encode([0, 0, 404, 0]))
     == Row { distances: [0, 0, 403, 0], cells: [:missing, :missing, :continuous, :missing] }
+}
+
+test "a strip's bytes depend on the rows above it only for its jumps" {
+  settings = Settings { ..trench, strips: Strips { rows: 2, sweep_number: 1 } }
+  strips = [u32(900), 930].map(wall => {
+    var encoder = RowEncoder(settings)
+    _ = encoder.encode([wall, 0, 5 * wall, 7])
+    _ = encoder.encode([wall, wall, wall, wall])
+    encoder.encode([910, 400, 404, 0]) + encoder.encode([911, 401, 402, 403])
+  })
+
+  expect strips[0] == strips[1]
 }
 
 test "no row is larger than the limit" (rows: List<[u32; 4]>) {

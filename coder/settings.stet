@@ -60,6 +60,14 @@ pub data Settings {
   strips: Strips? = none,
 }
 
+// Returns the first row of this row's strip. A sweep without strips is one strip.
+pub fn Settings.strip_start(self, row: Size) -> Size {
+  strips = @strips else return 0
+  row - row % strips.rows
+}
+
+pub fn Settings.starts_strip(self, row: Size) -> Bool { @strip_start(row) == row }
+
 // Returns the index of the first excavation that reaches past the last column.
 pub fn Settings.find_stray_excavation(self) -> Int? {
   @excavations.find_where(area => area.end_column() > @columns)

@@ -2,7 +2,7 @@
 
 import cavescan { Allowance, Cell, Settings, decode, encode }
 import random
-import ./scenes { holds, scene, winding_trench }
+import ./scenes { holds, scene, winding_trench, with_strips }
 
 fn is_within(error: Int, allowance: Allowance, distance: u32) -> Bool {
   error.abs() * 1_000_000 <= Int(allowance.fixed) * 1_000_000 + Int(distance) * allowance.ppm
@@ -43,6 +43,13 @@ fn is_clean_jump(settings: Settings, scanned: [u32], restored: [u32], i: Int, j:
 test "the rules hold in made-up scenes" (seed: Int) {
   made = scene(seed)
   expect_rules(made.settings, made.distances)
+}
+
+test "strips change no restored distance or jump mark" (seed: Int, height: u8, number: u64) {
+  made = scene(seed)
+  settings = with_strips(made.settings, 1 + height % 11, number)
+  expect decode(encode(settings, made.distances))
+    == cavescan.Sweep { ..decode(encode(made.settings, made.distances)), settings }
 }
 
 test "the rules hold for any numbers" (rows: List<[u32; 3]>, allowances: [Allowance; 3]) {

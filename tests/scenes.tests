@@ -1,6 +1,6 @@
 // Makes small sweeps that have slopes, rough patches, ledges, gaps and excavations.
 
-import cavescan { Allowance, Area, Settings }
+import cavescan { Allowance, Area, Settings, Strips }
 import random
 
 pub data Scene { settings: Settings, distances: List<u32> }
@@ -58,6 +58,10 @@ pub fn scene(seed: Int) -> Scene {
   }
 
   Scene { settings, distances }
+}
+
+pub fn with_strips(settings: Settings, rows: Int, sweep_number: u64 = 1) -> Settings {
+  Settings { ..settings, strips: Strips { rows, sweep_number } }
 }
 
 // A trench that wanders from side to side, with an area for each of its rows.
