@@ -1,6 +1,8 @@
-# The file format, version 1
+# The file format
 
 Division rounds down. A varint is unsigned LEB128, and other numbers are little-endian.
+
+A sweep without strips is in version 1, which is described first. The last section says what version 2 changes.
 
 ## Frames
 A file is `CAVE`, the byte 1, a header frame, a frame for each row, and an empty frame.
@@ -46,3 +48,19 @@ Two states begin at 65536. The row's symbols are numbered from 0, and each uses 
 2. x becomes `x / f * 32768 + x mod f + c`.
 
 State 0 and state 1 are then written, in 32 bits each.
+
+## Version 2: strips
+The byte after `CAVE` is 2, and the header begins with two more varints: the rows in a strip, and the sweep's number.
+
+Before each strip's first row comes a *mark*, and another takes the place of the empty frame. A mark is a frame with a payload of 21 bytes:
+
+| Bytes | What they hold |
+|-|-|
+| 8 | The tag, which is the CRC-64/XZ of the header's payload |
+| 1 | 0 before a strip, and 1 at the end |
+| 8 | The number of the strip's first row, or at the end, how many rows there are |
+| 4 | The link, which is a copy of the CRC of the frame before |
+
+A row's payload has an even size, so it's never taken for a mark. The CRCs run through the whole file, as in version 1. A reader that has lost its place searches for the size and the tag, checks the mark's CRC by going on from its link, and goes on from there to check the rows.
+
+At each strip's start, every model is as it was at first. Cells above the strip count as missing, both in choosing a model and in what's joined. But a cell in the strip's first row still says whether it has a jump above it.

@@ -14,6 +14,7 @@ import system
 import ./coder/frames { FrameReader, FrameWriter, Remainder, file_bytes }
 import ./coder/header { can_start_header, header_bytes, header_of, read_header, version_of }
 import ./coder/jumps
+import ./coder/marks { end_of, mark_of, tag_for, tag_of }
 import ./coder/rows { History, RowDecoder, RowEncoder, max_row_size }
 import ./coder/rules { one_more_row, row_of }
 import ./coder/settings
@@ -45,9 +46,10 @@ pub EncodeError is Shown {
 }
 
 // Write out what each call returns, in order, and that's the file.
-pub unique type Encoder { rows: RowEncoder, frames: FrameWriter }
+pub unique type Encoder { rows: RowEncoder, frames: FrameWriter, tag: u64? }
   claim @frames.payloads == payloads_of(@rows.history)
   claim @frames.version == version_of(@rows.history.settings)
+    and @tag == tag_for(@rows.history.settings)
 
 // An excavation that's off the grid is refused, since its owner may expect it to wrap around.
 pub fn Encoder.new(take settings: Settings) -> Encoder fails EncodeError {
@@ -62,7 +64,7 @@ pub fn Encoder.new(take settings: Settings) -> Encoder fails EncodeError {
   if settings.find_stray_excavation() is some(index) { fail :stray_excavation(index) }
   var frames = FrameWriter(version_of(settings))
   frames.put(header_of(settings))
-  Encoder { rows: RowEncoder(settings), frames }
+  Encoder { tag: tag_of(settings), rows: RowEncoder(settings), frames }
 }
 
 // Returns the file's next bytes, which hold all of this row. A row that's refused changes nothing.
@@ -80,7 +82,12 @@ pub fn Encoder.add_row(edit self, distances: [u32]) -> List<u8> fails EncodeErro
 
   claim terminates
 
-  if distances.size != @rows.columns() { fail :wrong_row_size(distances.size) }
+  if distances.size != @rows.settings().columns { fail :wrong_row_size(distances.size) }
+  number = @rows.next_number()
+  if @tag is some(tag) and @rows.settings().starts_strip(number) {
+    @frames.put(mark_of(tag, :strip, number, @frames.checksum))
+  }
+
   @frames.put(@rows.encode(distances))
   @frames.take_ready()
 }
@@ -89,7 +96,7 @@ pub fn Encoder.add_row(edit self, distances: [u32]) -> List<u8> fails EncodeErro
 pub fn Encoder.finish(take self) -> List<u8> {
   claim @frames.taken + result == file_of(@rows.history)
 
-  @frames.put([])
+  @frames.put(end_of(@tag, @rows.next_number(), @frames.checksum))
   @frames.take_ready()
 }
 
@@ -97,6 +104,7 @@ pub fn Encoder.finish(take self) -> List<u8> {
 pub type Decoder {
   frames: FrameReader,
   rows: RowDecoder?,
+  tag: u64?,
   stage: Stage,
   header_checked: Size,
   has_discarded_rows: Bool,
@@ -109,7 +117,8 @@ pub type Decoder {
     if old @stage is :failed(_) { @stage == old @stage and identical(@frames, old @frames) }
   }
 
-type Stage = reading | ended | failed(DecodeError)
+// `marked` is between a strip's mark and its first row.
+type Stage = reading | marked | ended | failed(DecodeError)
 
 pub fn Decoder.new() -> Decoder {
   claim every history: History {
@@ -121,6 +130,7 @@ pub fn Decoder.new() -> Decoder {
   Decoder {
     frames: FrameReader(),
     rows: none,
+    tag: none,
     stage: :reading,
     header_checked: 0,
     has_discarded_rows: false,
@@ -212,18 +222,33 @@ fn Decoder.read_row(edit self) -> Row? fails DecodeError {
   }
 
   if @rows is none { @read_settings() }
+  if @stage is :reading and @read_frame() is some(row) { return row }
+  if @stage is :marked { return @read_frame() }
+  if @stage is :ended and @frames.has_unread_bytes() { fail :trailing_bytes(@frames.offset) }
+  none
+}
+
+// Reads a row, a strip's mark or the end, if the whole of its frame has come.
+fn Decoder.read_frame(edit self) -> Row? fails DecodeError {
   edit decoder = @rows else return none
+  number = decoder.next_number()
+  link = @frames.checksum
+  frame = try @frames.next(max_row_size(decoder.settings().columns))
   if @stage is :reading {
-    frame = try @frames.next(max_row_size(decoder.settings().columns))
-    if not frame.payload.is_empty() {
-      return decoder.decode(frame.payload) catch _ { fail :damaged(frame.offset) }
+    if frame.payload == end_of(@tag, number, link) {
+      @stage = :ended
+      return none
     }
 
-    @stage = :ended
+    if @tag is some(tag) and decoder.settings().starts_strip(number) {
+      if frame.payload != mark_of(tag, :strip, number, link) { fail :damaged(frame.offset) }
+      @stage = :marked
+      return none
+    }
   }
 
-  if @frames.has_unread_bytes() { fail :trailing_bytes(@frames.offset) }
-  none
+  @stage = :reading
+  decoder.decode(frame.payload) catch _ { fail :damaged(frame.offset) }
 }
 
 // Makes the decoder for the rows, if the whole header has come.
@@ -235,8 +260,9 @@ fn Decoder.read_settings(edit self) fails DecodeError {
   }
 
   frame = @frames.next(system.no_limit) else return @check_partial_header()
-  @rows =
-    RowDecoder(read_header(frame.payload, @frames.version) catch _ { fail :damaged(frame.offset) })
+  settings = read_header(frame.payload, @frames.version) catch _ { fail :damaged(frame.offset) }
+  @tag = tag_of(settings)
+  @rows = RowDecoder(settings)
 }
 
 // A header can have any size, so a damaged size could make the decoder hold the whole file while it

@@ -27,7 +27,8 @@ test "a file that's changed to the other version is refused" {
 }
 
 test "each row can be read as soon as it's written" {
-  var encoder = Encoder(trench), decoder = Decoder(), restored = List<u32>()
+  settings = each(trench, striped)
+  var encoder = Encoder(settings), decoder = Decoder(), restored = List<u32>()
   expect decoder.settings() is none
   for row in scanned.chunks(4) {
     decoder.push(encoder.add_row(row))
@@ -53,7 +54,7 @@ test "an excavation that's off the grid is refused" {
 }
 
 test "a file that's cut short anywhere is refused, and can be continued" {
-  file = encode(trench, scanned)
+  file = encode(each(trench, striped), scanned)
   for size in 0..file.size {
     expect decode(file[..size]) fails :truncated
 
@@ -124,6 +125,7 @@ fn frame_offsets(file: [u8]) -> List<Int> {
 fn expect_each_flip_found(settings: Settings, distances: [u32], chunk_size: Size) {
   file = encode(settings, distances)
   expected = decode(file).distances
+  height = settings.strips?.rows
   offsets = frame_offsets(file)
   for bit in 0..8 * file.size {
     at = bit / 8
@@ -141,7 +143,10 @@ fn expect_each_flip_found(settings: Settings, distances: [u32], chunk_size: Size
       else => :damaged(offsets[frame])
     }
 
-    expect restored == expected[..max(frame - 1, 0) * settings.columns]
+    // The frames before this one are the header, the rows, and a mark for each strip.
+    after_header = max(frame - 1, 0)
+    marks = if height is some(rows) { after_header.ceil_div(rows + 1) } else { 0 }
+    expect restored == expected[..(after_header - marks) * settings.columns]
     expect decoder.finish() fails error
     expect decoder.next_row() fails error
   }
@@ -149,7 +154,7 @@ fn expect_each_flip_found(settings: Settings, distances: [u32], chunk_size: Size
 
 test "any flipped bit is reported where it is, after just the rows before it" {
   set_time_limit(120s)
-  expect_each_flip_found(trench, scanned, each(1, 1000))
+  expect_each_flip_found(each(trench, striped), scanned, each(1, 1000))
 }
 
 test "a flipped bit is found in a size of two bytes" {
@@ -195,7 +200,7 @@ test "a changed byte is found anywhere in a long header or a long row" {
 }
 
 test "bytes after the end are refused" {
-  file = encode(trench, scanned)
+  file = encode(each(trench, striped), scanned)
   expect decode(file + [0]) fails DecodeError.trailing_bytes(file.size)
 }
 
@@ -207,6 +212,25 @@ test "a decoder doesn't carry on after a bad row with a good checksum" {
   writer.put(encoder.encode(scanned[..4]))
   decoder.push(writer.take_ready())
   for _ in 0..2 { expect decoder.next_row() fails :damaged(24) }
+}
+
+test "a mark that's wrong or left out is refused, though its checksum is good" {
+  var writer = FrameWriter(2), encoder = RowEncoder(striped)
+  writer.put(header_of(striped))
+  start = writer.take_ready()
+  tag = tag_of(striped) else panic("strips have a tag")
+  link = writer.checksum
+  writer.put(
+    each(
+      mark_of(tag + 1, :strip, 0, link),
+      mark_of(tag, :strip, 2, link),
+      mark_of(tag, :strip, 0, link + 1),
+      mark_of(tag, :end, 1, link),
+      encoder.encode(scanned[..4]),
+      [],
+    )
+  )
+  expect decode(start + writer.take_ready()) fails DecodeError.damaged(start.size)
 }
 
 test "max_cells limits the result" {

@@ -84,7 +84,7 @@ proof fn one_more_frame(checksum: u32, payloads: [List<u8>], last: [u8]) {
 
 // `payloads` are all that have been put, and `taken` is all that `take_ready` has returned.
 pub type FrameWriter {
-  checksum: u32,
+  pub readonly checksum: u32,
   ready: List<u8>,
   pub readonly version: ProofOnly<Version>,
   pub readonly payloads: ProofOnly<List<List<u8>>> = proof_only([]),
@@ -128,7 +128,7 @@ pub type FrameReader {
   buffer: List<u8>,
   used: Size,
   pub readonly offset: Int,
-  checksum: u32,
+  pub readonly checksum: u32,
   pub readonly version: Version = 1,
 } where used <= buffer.size
   claim @offset >= 0

@@ -136,8 +136,6 @@ pub spec fn RowDecoder.is_before(self, history: History, y: Int) -> Bool {
   history.is_valid() and 0 <= y <= history.rows.size and @context == history.context_before(y)
 }
 
-pub spec fn RowDecoder.rows_read(self) -> Int { @context.rows_begun }
-
 // Rule 5, for any cell of any row that an encoder has written. Change its neighbors in any way,
 // apart from those that it reaches without crossing a jump or a missing return in the true
 // distances. It still gets the prediction that its level was written with.

@@ -113,14 +113,20 @@ pub fn RowEncoder.new(take settings: Settings) -> RowEncoder {
   }
 }
 
-pub fn RowEncoder.columns(self) -> Columns {
-  claim result == @history.settings.columns
+pub fn RowEncoder.settings(self) -> read Settings {
+  claim result == @history.settings
 
-  @context.settings.columns
+  @context.settings
+}
+
+pub fn RowEncoder.next_number(self) -> Size {
+  claim result == @history.rows.size
+
+  @context.rows_begun
 }
 
 pub fn RowEncoder.encode(edit self, distances: [u32]) -> List<u8> {
-  require distances.size == @columns()
+  require distances.size == @settings().columns
   claim @history.settings == old @history.settings
   claim @history.rows.last() is some(row)
     and @history.rows == old @history.rows + [row]
@@ -178,9 +184,12 @@ pub fn RowDecoder.new(take settings: Settings) -> RowDecoder {
 
 pub fn RowDecoder.settings(self) -> read Settings { @context.settings }
 
+// The number of the row that `decode` expects.
+pub fn RowDecoder.next_number(self) -> Size { @context.rows_begun }
+
 // After a failure, no later row can be trusted.
 pub fn RowDecoder.decode(edit self, bytes: [u8]) -> Row fails Malformed {
-  spec y = (old self).rows_read()
+  spec y = (old self).next_number()
   claim every history: History {
     if (old self).is_before(history, y)
         and history.rows.get(y) is some(row)

@@ -42,6 +42,7 @@ spec fn Decoder.is_at(self, progress: Progress) -> Bool {
 
   decoder.is_before(history, rows) and match @stage {
     :reading => @frames.awaits(progress.remainder(rows + 1))
+    :marked => false
     :ended => rows == history.rows.size and @frames.unread().is_empty() and to_come.is_empty()
     :failed(_) => false
   }

@@ -4,7 +4,7 @@
 import cavescan { Allowance, Area, Settings, decode, encode }
 import crc
 import leb128
-import ./scenes { Scene, holds, scene }
+import ./scenes { Scene, holds, scene, with_strips }
 
 fn allowed(allowance: Allowance, d: Int) -> Int { allowance.fixed + d * allowance.ppm / 1_000_000 }
 
@@ -33,9 +33,15 @@ type Plain {
   points: Map<(Int, Int), Point> = Map(),
   models: Map<Text, List<Int>> = Map(),
   spans: List<(Int, Int)> = [],
+  strip_start: Int = 0,
 }
 
-fn Plain.at(self, x: Int, y: Int) -> Point { @points.get((x, y)) else Point {} }
+fn Plain.scanned(self, x: Int, y: Int) -> Point { @points.get((x, y)) else Point {} }
+
+// Above the strip, every cell counts as missing, except in finding a jump.
+fn Plain.at(self, x: Int, y: Int) -> Point {
+  if y < @strip_start { Point {} } else { @scanned(x, y) }
+}
 
 fn Plain.is_jump(self, a: Point, b: Point) -> Bool {
   limit = allowed(@settings.jump, max(a.distance, b.distance))
@@ -49,7 +55,7 @@ fn Plain.are_joined(self, a: Point, b: Point) -> Bool {
 fn Plain.cell(self, x: Int, y: Int) -> Int {
   here = @at(x, y)
   if here.distance == 0 { return 0 }
-  1 + Int(@is_jump(here, @at(x - 1, y))) + 2 * Int(@is_jump(here, @at(x, y - 1)))
+  1 + Int(@is_jump(here, @at(x - 1, y))) + 2 * Int(@is_jump(here, @scanned(x, y - 1)))
 }
 
 fn Plain.group(self, start: Int, y: Int) -> Int {
@@ -158,8 +164,30 @@ fn plain_header(settings: Settings) -> List<u8> {
     numbers.extend([a.first_row, a.first_column, a.rows, a.columns])
   }
 
+  if settings.strips is some(strips) {
+    for number in [u64(strips.rows), strips.sweep_number] { leb128.put(edit bytes, number) }
+  }
+
   for number in numbers { leb128.put(edit bytes, number) }
   bytes
+}
+
+type PlainFile { bytes: List<u8>, covered: List<u8> = [] }
+
+fn PlainFile.frame(edit self, payload: [u8]) {
+  start = @covered.size
+  leb128.put(edit @covered, u64(payload.size))
+  @covered.extend(payload)
+  @bytes.extend(@covered[start..])
+  @bytes.put_le32(crc.crc32c(0, @covered))
+}
+
+fn PlainFile.mark(edit self, header: [u8], kind: u8, row: Int) {
+  var payload = List<u8>()
+  payload.put_le64(crc.crc64(0, header))
+  payload.push(kind)
+  payload.put_le64(u64(row))
+  @frame(payload + @bytes.last_items(4))
 }
 
 // Returns the file, and the distances that it stands for.
@@ -174,25 +202,36 @@ fn plain_encode(made: Scene) -> (List<u8>, List<u32>) {
     restored.push(u32(middle))
   }
 
-  var payloads: List<List<u8>> = [plain_header(settings)]
-  for y in 0..made.distances.size / settings.columns { payloads.push(plain.row(y)) }
-  payloads.push([])
+  header = plain_header(settings)
+  rows = made.distances.size / settings.columns
+  var file = PlainFile { bytes: concat(["CAVE", [if settings.strips is none { 1 } else { 2 }]]) }
+  file.frame(header)
+  for y in 0..rows {
+    if settings.strips is some(strips) and y % strips.rows == 0 {
+      plain.strip_start = y
+      plain.models = Map()
+      file.mark(header, 0, y)
+    }
 
-  var file = concat(["CAVE", [1]]), covered = List<u8>()
-  for payload in payloads {
-    start = covered.size
-    leb128.put(edit covered, u64(payload.size))
-    covered.extend(payload)
-    file.extend(covered[start..])
-    file.put_le32(crc.crc32c(0, covered))
+    file.frame(plain.row(y))
   }
 
-  (file, restored)
+  if settings.strips is none { file.frame([]) } else { file.mark(header, 1, rows) }
+  (file.bytes, restored)
 }
 
 test "the package writes and reads just what the plain version does" (seed: Int) {
   set_time_limit(120s)
   made = scene(seed)
+  (file, restored) = plain_encode(made)
+  expect encode(made.settings, made.distances) == file
+  expect decode(file).distances == restored
+}
+
+test "so it does with strips" (seed: Int, height: u8, number: u64) {
+  set_time_limit(120s)
+  var made = scene(seed)
+  made.settings = with_strips(made.settings, 1 + height % 11, number)
   (file, restored) = plain_encode(made)
   expect encode(made.settings, made.distances) == file
   expect decode(file).distances == restored
