@@ -150,6 +150,11 @@ pub fn FrameReader.new() -> FrameReader {
   FrameReader { buffer: [], used: 0, offset: 0, checksum: 0 }
 }
 
+// Reads the frames that follow one with this checksum. Its offsets aren't those of the file.
+pub fn FrameReader.after(checksum: u32) -> FrameReader {
+  FrameReader { buffer: [], used: 0, offset: signature_size, checksum }
+}
+
 pub fn FrameReader.push(edit self, bytes: [u8]) {
   claim @unread() == (old self).unread() + bytes
   claim @offset == old @offset and @checksum == old @checksum
@@ -163,6 +168,8 @@ pub fn FrameReader.push(edit self, bytes: [u8]) {
 }
 
 pub fn FrameReader.has_unread_bytes(self) -> Bool { @used < @buffer.size }
+
+pub fn FrameReader.unread_bytes(self) -> [u8] { @buffer[@used..] }
 
 pub data Frame { offset: Int, payload: List<u8> }
 

@@ -9,6 +9,9 @@ import ./settings { Settings }
 
 const payload_size = 21
 
+// The whole frame has a byte for its size, and four for its checksum.
+pub const mark_size = 1 + payload_size + 4
+
 // The end's row number is how many rows there are.
 pub type MarkKind = strip | end
 
@@ -44,4 +47,36 @@ pub fn mark_of(tag: u64, kind: MarkKind, row: Size, link: u32) -> List<u8> {
 // The payload of a file's last frame. No row is like it, since a row's size is even and not 0.
 pub fn end_of(tag: u64?, rows: Size, link: u32) -> List<u8> {
   if tag is some(known) { mark_of(known, :end, rows, link) } else { [] }
+}
+
+// ## Finding
+
+// The next frame's checksum goes on from `checksum`.
+pub data Mark { kind: MarkKind, row: Size, checksum: u32 }
+
+// Returns the first whole mark that has this tag, and where it begins.
+pub fn find_mark(bytes: [u8], tag: u64) -> (Size, Mark)? {
+  claim if result is some((at, _)) { at + mark_size <= bytes.size }
+  claim terminates
+
+  var start = [u8(payload_size); 9], at: Size = 0
+  start.store_le64(1, tag)
+  while at + mark_size <= bytes.size {
+    decreases bytes.size - at
+
+    at += try bytes[at..].find_bytes(start)
+    if read_mark(try bytes.slice(at, at + mark_size)) is some(mark) { return (at, mark) }
+    at += 1
+  }
+
+  none
+}
+
+fn read_mark(frame: [u8]) -> Mark? {
+  require frame.size == mark_size
+
+  payload = frame[1..1 + payload_size]
+  checksum = crc.crc32c(payload.load_le32(17), frame[..1 + payload_size])
+  if checksum != frame.load_le32(1 + payload_size) { return none }
+  Mark { kind: try MarkKind.all.get(payload[8]), row: try Size.of(payload.load_le64(9)), checksum }
 }

@@ -1,0 +1,123 @@
+// Finds the frames of a sweep's rows among damaged bytes, and says which row each one is.
+//
+// The bytes are cut at the sweep's marks. From each mark, frames are followed until one is bad or
+// the next mark comes. So a spoiled size can't hide a later strip, and no byte is read twice over.
+
+import ./frames { Frame, FrameReader }
+import ./marks { Mark, find_mark, mark_size, tag_of }
+import ./rows { max_row_size }
+import ./settings { Settings }
+
+pub data FoundRow { number: Size, payload: List<u8> }
+
+// A run of frames whose checksums follow one another, and the row that the next one is.
+type Trail { frames: FrameReader, number: Size }
+
+// `buffer[used..]` hasn't been looked at. `passed` is the number after that of the last row found,
+// and `checksum` is that row's. `row_count` is known once the sweep's end has been found.
+pub type RowFinder {
+  tag: u64?,
+  buffer: List<u8> = [],
+  used: Size = 0,
+  trail: Trail? = none,
+  checksum: u32 = 0,
+  pub readonly passed: Size = 0,
+  pub readonly row_count: Size? = none,
+} where used <= buffer.size
+
+// For bytes that may begin anywhere.
+pub fn RowFinder.new(settings: Settings) -> RowFinder { RowFinder { tag: tag_of(settings) } }
+
+// Goes on from a reader that has just returned the header.
+pub fn RowFinder.after_header(settings: Settings, frames: FrameReader) -> RowFinder {
+  // If the header has lost its last byte, a mark's first may have stood in for it.
+  ending = frames.checksum.le_bytes()
+  RowFinder {
+    tag: tag_of(settings),
+    buffer: concat([ending, frames.unread_bytes()]),
+    used: ending.size,
+    trail: Trail { frames: FrameReader.after(frames.checksum), number: 0 },
+  }
+}
+
+pub fn RowFinder.push(edit self, bytes: [u8]) {
+  if @row_count is not none { return }
+
+  // Waiting until half can go keeps the moving linear, however far the caller pushes ahead.
+  done = @search_start()
+  if 2 * done >= @buffer.size {
+    @used -= done
+    @buffer.remove_range(0, done)
+  }
+
+  @buffer.extend(bytes)
+}
+
+// A mark that ends among the new bytes may have begun among the old ones.
+fn RowFinder.search_start(self) -> Size { max(@used - (mark_size - 1), 0) }
+
+// Returns none if it needs more bytes, or the sweep has ended. The numbers rise, and each row
+// either starts a strip or was written just after the one that was returned before it.
+pub fn RowFinder.next(edit self, settings: Settings) -> FoundRow? {
+  while @row_count is none {
+    if @follow_trail(settings) is some(row) { return row }
+    if @row_count is not none or @used == @buffer.size { break }
+    @look_further()
+  }
+
+  none
+}
+
+// Gives the trail all the bytes before the next mark's last, or else moves on to that mark.
+fn RowFinder.look_further(edit self) {
+  require @used < @buffer.size
+
+  start = @search_start()
+  var end = @buffer.size
+  if @tag is some(tag) and find_mark(@buffer[start..], tag) is some((at, mark)) {
+    end = start + at + mark_size - 1
+    if end == @used {
+      @used += 1
+      return @move_to(mark)
+    }
+  }
+
+  if edit @trail is some(trail) { trail.frames.push(@buffer[@used..end]) }
+  @used = end
+}
+
+fn RowFinder.move_to(edit self, mark: Mark) {
+  @trail = none
+  match mark.kind {
+    :strip => @trail = Trail { frames: FrameReader.after(mark.checksum), number: mark.row }
+
+    // An end that comes before rows which were found can't be this sweep's.
+    :end => if mark.row >= @passed { @row_count = mark.row }
+  }
+}
+
+// Returns the trail's next row that's of use, if it has the bytes for one.
+fn RowFinder.follow_trail(edit self, settings: Settings) -> FoundRow? {
+  edit trail = @trail else return none
+  loop {
+    number = trail.number
+    link = trail.frames.checksum
+    frame = try (trail.frames.next(max_row_size(settings.columns)) catch _ { break })
+
+    // Only a forged mark leads to the last number that there is.
+    trail.number = Size.of(number + 1) else break
+    if number < @passed { continue }
+    if not settings.starts_strip(number) and (number != @passed or link != @checksum) { break }
+    if frame.payload.is_empty() {
+      if @tag is none { @row_count = number }
+      break
+    }
+
+    @passed = trail.number
+    @checksum = trail.frames.checksum
+    return FoundRow { number, payload: frame.payload }
+  }
+
+  @trail = none
+  none
+}
