@@ -49,13 +49,9 @@ pub spec fn Excavations.is_before(self, row: Int) -> Bool {
   every i in 0..@areas.size { (i < @begun) == (@areas[i].first_row < row) }
 }
 
-// An encoder and a decoder that were alike before a row are both left with this.
-pub spec fn Excavations.with_row_begun(self, row: Size) -> Excavations {
-  require @is_before(row)
-
-  var next = self
-  next.begin_row(row)
-  next
+// Whether no area that begins below this row has begun.
+pub spec fn Excavations.can_begin(self, row: Int) -> Bool {
+  every i in 0..@begun { @areas[i].first_row <= row }
 }
 
 inline fn Excavations.end_of(self, x: Size) -> Int {
@@ -78,9 +74,9 @@ pub fn Excavations.new(settings: Settings) -> Excavations {
   }
 }
 
-// Remembers the areas that begin in this row.
+// Remembers the areas that begin in this row, or in any that were skipped.
 pub fn Excavations.begin_row(edit self, row: Size) {
-  proved require @is_before(row)
+  proved require @can_begin(row)
   claim @is_before(row + 1) and @areas == old @areas and @column_ends.size == old @column_ends.size
   claim never panics
   claim terminates

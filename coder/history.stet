@@ -39,6 +39,14 @@ spec fn Context.memory(self) -> Memory {
   }
 }
 
+// Whether two contexts will code the next row in the same way.
+spec fn Context.is_like(self, other: Context) -> Bool {
+  @settings == other.settings
+    and @rounder == other.rounder
+    and @rows_begun == other.rows_begun
+    and @memory() == other.memory()
+}
+
 // Whether the row's cells and levels are the true distances' jumps and roundings.
 spec fn CodedRow.is_true(self, y: Int, above: [u32]) -> Bool {
   Context { settings, rounder, outline, .. } = @context
@@ -79,7 +87,6 @@ spec fn CodedRow.follows(self, before: Context) -> Bool {
     and after.cell_models == cells.models
     and after.level_models == levels.models
     and after.rounder == before.rounder
-    and after.excavations == before.excavations.with_row_begun(before.rows_begun)
     and after.rows_begun == before.rows_begun + 1
     and after.outline_above == before.memory().outline
     and after.samples_above == before.memory().samples
@@ -117,6 +124,7 @@ pub spec fn History.is_valid(self) -> Bool {
     and every y in 0..@rows.size {
       row = @rows[y]
       row.context.settings == @settings
+        and row.context.rounder == @start.rounder
         and row.context.rows_begun == y + 1
         and 0 < row.bytes.size <= max_row_size(@settings.columns)
         and row.is_true(y, @above(y))
@@ -133,7 +141,7 @@ pub spec fn History.is_restored(self, y: Int, distances: [u32], cells: [Cell]) -
 
 // Whether a decoder knows just what the encoder did before row y.
 pub spec fn RowDecoder.is_before(self, history: History, y: Int) -> Bool {
-  history.is_valid() and 0 <= y <= history.rows.size and @context == history.context_before(y)
+  history.is_valid() and 0 <= y <= history.rows.size and @context.is_like(history.context_before(y))
 }
 
 // Rule 5, for any cell of any row that an encoder has written. Change its neighbors in any way,

@@ -172,6 +172,7 @@ pub fn RowEncoder.encode(edit self, distances: [u32]) -> List<u8> {
 }
 
 pub type RowDecoder { context: Context }
+  claim @context.rounder == Rounder(@context.settings)
 
 pub fn RowDecoder.new(take settings: Settings) -> RowDecoder {
   proved require settings.find_stray_excavation() is none
@@ -187,7 +188,22 @@ pub fn RowDecoder.settings(self) -> read Settings { @context.settings }
 // The number of the row that `decode` expects.
 pub fn RowDecoder.next_number(self) -> Size { @context.rows_begun }
 
-// After a failure, no later row can be trusted.
+// Goes on to a row that starts a strip, whatever became of the rows before it.
+pub fn RowDecoder.skip_to(edit self, number: Size) {
+  require number >= @next_number(), @settings().starts_strip(number)
+  claim @next_number() == number and @settings() == (old self).settings()
+  claim every history: History {
+    if history.is_valid() and history.settings == @settings() and number <= history.rows.size {
+      @is_before(history, number)
+    }
+  }
+
+  edit context = @context
+  if number > context.rows_begun { context.excavations.begin_row(number - 1) }
+  context.rows_begun = number
+}
+
+// After a failure, no later row of the strip can be trusted.
 pub fn RowDecoder.decode(edit self, bytes: [u8]) -> Row fails Malformed {
   spec y = (old self).next_number()
   claim every history: History {
@@ -221,7 +237,10 @@ fn Context.read(edit self, bytes: [u8]) -> List<u32> fails Malformed {
   claim if succeeds { result.size == @settings.columns }
   claim every row: CodedRow {
     if row.bytes == bytes and row.follows(old self) {
-      succeeds and self == row.context and result == row.levels
+      succeeds
+        and @is_like(row.context)
+        and @outline == row.context.outline
+        and result == row.levels
     }
   }
 

@@ -35,6 +35,24 @@ test "a strip's bytes depend on the rows above it only for its jumps" {
   expect strips[0] == strips[1]
 }
 
+test "a decoder can skip to a strip, past the start of an excavation or a bad row" {
+  settings = Settings {
+    ..trench,
+    excavations: [Area { first_row: 1, first_column: 2, rows: 5, columns: 1 }],
+    strips: Strips { rows: 2, sweep_number: 1 },
+  }
+
+  var encoder = RowEncoder(settings), decoder = RowDecoder(settings)
+  coded = [u32(900), 900, 900, 400].map(d => encoder.encode([d, d, d, d]))
+  last = encoder.encode([900, 401, 401, 0])
+  if each(false, true) { expect decoder.decode(coded[1]) fails Malformed {} }
+  decoder.skip_to(4)
+  expect decoder.decode(last) == Row {
+    distances: [898, 403, 401, 0],
+    cells: [:jump_above, :jump_left, :continuous, :missing],
+  }
+}
+
 test "no row is larger than the limit" (rows: List<[u32; 4]>) {
   var encoder = RowEncoder(trench)
   for row in rows { expect encoder.encode(row).size <= max_row_size(4) }
