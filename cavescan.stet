@@ -2,15 +2,17 @@
 //
 // A sweep is a grid of whole-number distances, in any unit, with `no_return` where no light came
 // back. `Encoder` and `Decoder` work a row at a time. `encode` and `decode` take a whole sweep.
+// `Salvager`, in salvage.stet, reads what's left of a damaged one.
 
 pub module
 
 // The decoder reads outside bytes, so every index, shift and sum has to be proved safe.
 must only panic explicitly
 
-part proofs/sweeps
+part salvage, proofs/sweeps
 
 import system
+import ./coder/finder { RowFinder }
 import ./coder/frames { FrameReader, FrameWriter, Remainder, file_bytes }
 import ./coder/header { can_start_header, header_bytes, header_of, read_header, version_of }
 import ./coder/jumps

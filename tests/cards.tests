@@ -1,0 +1,33 @@
+// Writes sweeps to a card, and salvages them from it.
+
+import cavescan { Encoder, Loss, Row, Salvaged, Salvager, Settings, decode, encode }
+
+// Returns each row's bytes, and then the last bytes.
+pub fn parts_of(settings: Settings, distances: [u32]) -> List<List<u8>> {
+  var encoder = Encoder(settings), parts = List<List<u8>>()
+  for row in distances.chunks(settings.columns) { parts.push(encoder.add_row(row)) }
+  parts + [encoder.finish()]
+}
+
+// The rows as ordinary reading gives them without strips.
+pub fn rows_of(settings: Settings, distances: [u32]) -> List<Row> {
+  sweep = decode(encode(Settings { ..settings, strips: none }, distances))
+  List.filled_by(distances.size / settings.columns, y => {
+    (start, end) = (y * settings.columns, (y + 1) * settings.columns)
+    Row { distances: sweep.distances[start..end], cells: sweep.cells[start..end] }
+  })
+}
+
+pub data Report { pieces: List<Salvaged>, row_count: Int? }
+
+pub fn salvage(take salvager: Salvager, card: [u8], chunk_size: Size) -> Report {
+  var pieces = List<Salvaged>()
+  for chunk in card.chunks(chunk_size) {
+    salvager.push(chunk)
+    while salvager.next() is some(piece) { pieces.push(piece) }
+  }
+
+  Report { pieces, row_count: salvager.finish() }
+}
+
+pub fn lost(first_row: Size, rows: Size) -> List<Salvaged> { [:loss(Loss { first_row, rows })] }

@@ -1,0 +1,194 @@
+// Salvages one small sweep from each kind of damage. Every case is also run a byte at a time.
+
+import cavescan {
+  Allowance, Area, DecodeError, Decoder, Row, Salvaged, Salvager, Settings, Strips, decode, encode,
+  no_return,
+}
+import codec
+import ./cards { Report, lost, parts_of, salvage }
+import ./scenes { with_strips }
+
+const a = Settings {
+  columns: 2,
+  tolerance: Allowance { fixed: 2 },
+  jump: Allowance { fixed: 50 },
+  excavations: [Area { first_row: 4, first_column: 0, rows: 3, columns: 1 }],
+  strips: Strips { rows: 3, sweep_number: 1 },
+}
+
+const no_strips = Settings { ..a, strips: none }
+
+const scanned: List<u32> = [
+  1000,
+  1003,
+  1001,
+  no_return,
+  1002,
+  1005,
+  400,
+  1006,
+  401,
+  1007,
+  402,
+  1008,
+  403,
+  1009,
+  404,
+  1010,
+]
+
+const restored: List<Row> = [
+  Row { distances: [998, 1003], cells: [:continuous, :continuous] },
+  Row { distances: [1003, no_return], cells: [:continuous, :missing] },
+  Row { distances: [1003, 1003], cells: [:continuous, :continuous] },
+  Row { distances: [398, 1008], cells: [:jump_above, :jump_left] },
+  Row { distances: [401, 1008], cells: [:continuous, :jump_left] },
+  Row { distances: [402, 1008], cells: [:continuous, :jump_left] },
+  Row { distances: [403, 1008], cells: [:continuous, :jump_left] },
+  Row { distances: [403, 1008], cells: [:continuous, :jump_left] },
+]
+
+// Sweep B has every return 1 greater.
+const b_scanned: List<u32> = scanned.map(d => if d == no_return { d } else { d + 1 })
+
+fn rows(first: Size, last: Size) -> List<Salvaged> {
+  List.filled_by(last + 1 - first, i => Salvaged.row(first + i, restored[first + i]))
+}
+
+fn salvaged(card: [u8], take salvager: Salvager = Salvager()) -> Report {
+  salvage(salvager, card, each(1, 10_000))
+}
+
+fn with_row_zeroed(settings: Settings, row: Size) -> List<List<u8>> {
+  var parts = parts_of(settings, scanned)
+  parts[row].fill(0)
+  parts
+}
+
+test "an undamaged sweep is salvaged whole, whatever its strips" {
+  file = encode(each(a, with_strips(a, 1), with_strips(a, 100), no_strips), scanned)
+  sweep = decode(file)
+  expect sweep.distances == restored.flat_map(row => row.distances)
+  expect sweep.cells == restored.flat_map(row => row.cells)
+  expect salvaged(file) == Report { pieces: rows(0, 7), row_count: 8 }
+}
+
+test "without strips, the file is as version 1 has always been" {
+  file = encode(no_strips, scanned)
+  expect file.size == 130
+  expect codec.hex(file)
+    == "43415645010b0202000000320004000301ad9a056d087f9c4d0e233e1c012dc395"
+      + "da0800481c008ca22100b7239cf30800001000f007040035cc47f70845475916d1"
+      + "cdfc000005141308c2c20b068eb7d62c991477b00842c3a900852a2100a1dd8b01"
+      + "08243890007aa71c0004c9f4e608dc461106161f9300c5f07f1500791e14a4"
+}
+
+test "a sweep with no rows has none to lose" {
+  expect salvaged(encode(each(a, no_strips), [])) == Report { pieces: [], row_count: 0 }
+}
+
+test "a spoiled row costs the rest of its strip" {
+  card = with_row_zeroed(a, 1).flatten()
+  expect salvaged(card) == Report { pieces: rows(0, 0) + lost(1, 2) + rows(3, 7), row_count: 8 }
+
+  var decoder = Decoder()
+  decoder.push(card)
+  expect decoder.next_row() == restored[0]
+  expect decoder.next_row() fails :damaged(_)
+}
+
+test "a file without strips is one strip" {
+  expect salvaged(with_row_zeroed(no_strips, 1).flatten())
+    == Report { pieces: rows(0, 0), row_count: none }
+}
+
+test "rows that were removed from two strips are one loss" {
+  parts = parts_of(a, scanned)
+  card = parts[..2].flatten() + parts[6..].flatten()
+  expect salvaged(card) == Report { pieces: rows(0, 1) + lost(2, 4) + rows(6, 7), row_count: 8 }
+  expect decode(card) fails :damaged(_)
+}
+
+test "a strip that's repeated is given once" {
+  parts = parts_of(a, scanned)
+  card = parts[..6].flatten() + parts[3..].flatten()
+  expect salvaged(card) == Report { pieces: rows(0, 7), row_count: 8 }
+  expect decode(card) fails :damaged(_)
+}
+
+test "a strip whose writing was cut off and tried again loses nothing" {
+  parts = parts_of(a, scanned)
+  card = concat([parts[..4].flatten(), parts[4][..5], parts[3..].flatten()])
+  expect salvaged(card) == Report { pieces: rows(0, 7), row_count: 8 }
+}
+
+test "a strip that comes after a later one is skipped" {
+  parts = parts_of(a, scanned)
+  card = concat([parts[..3].flatten(), parts[6..8].flatten(), parts[3..6].flatten(), parts[8]])
+  expect salvaged(card) == Report { pieces: rows(0, 2) + lost(3, 3) + rows(6, 7), row_count: 8 }
+  expect decode(card) fails :damaged(_)
+}
+
+test "a loss at the end is reported only if the end can be read" {
+  parts = with_row_zeroed(a, 7)
+  expect salvaged(parts.flatten()) == Report { pieces: rows(0, 6) + lost(7, 1), row_count: 8 }
+  expect salvaged(parts[..8].flatten()) == Report { pieces: rows(0, 6), row_count: none }
+}
+
+test "a strip's mark with no row after it reports no loss" {
+  parts = parts_of(a, scanned)
+  card = parts[0] + parts[6][..parts[6].size - 1]
+  expect salvaged(card) == Report { pieces: rows(0, 0), row_count: none }
+}
+
+test "bytes after the end are ignored, even those of a longer sweep" {
+  settings = each(a, no_strips)
+  card = encode(settings, scanned[..6]) + encode(settings, scanned)
+  expect salvaged(card) == Report { pieces: rows(0, 2), row_count: 3 }
+}
+
+test "another sweep's strip is damage" {
+  parts = parts_of(a, scanned)
+  b = each(with_strips(a, 3, 2), Settings { ..a, excavations: [] }, a)
+  card =
+    concat([parts[..3].flatten(), parts_of(b, b_scanned)[3..6].flatten(), parts[6..].flatten()])
+  expect decode(card) fails :damaged(_)
+  if b != a {
+    expect salvaged(card) == Report { pieces: rows(0, 2) + lost(3, 3) + rows(6, 7), row_count: 8 }
+  }
+}
+
+test "salvage fails if the settings are damaged or cut short" {
+  expect salvaged(with_row_zeroed(a, 0).flatten()) fails :not_a_sweep
+
+  var file = encode(a, scanned)
+  expect salvaged(file[..each(0, 10)]) fails :truncated
+  file[each(5, 10)] ^= 0x40
+  expect salvaged(file) fails DecodeError.damaged(5)
+}
+
+test "a header's last byte can be a mark's first" {
+  // One header in 256 has a checksum that ends as a mark begins.
+  files = List.filled_by(2000, number => encode(with_strips(a, 3, u64(number)), scanned[..2]))
+  file = files.first_where(f => f[6 + f[5] + 3] == 21) else panic("none does")
+  mark_start = 6 + file[5] + 4
+  expect salvaged(file[..mark_start - 1] + file[mark_start..])
+    == Report { pieces: rows(0, 0), row_count: 1 }
+}
+
+test "each row is salvaged as soon as it's written" {
+  var salvager = Salvager()
+  expect salvager.settings() is none
+  for y, part in parts_of(a, scanned)[..8] {
+    salvager.push(part)
+    expect salvager.next() == rows(y, y)[0] and salvager.next() is none
+  }
+
+  expect salvager.settings() is some(found) and found == a
+}
+
+test "finish counts the rows, even if they weren't taken" {
+  var salvager = Salvager()
+  salvager.push(with_row_zeroed(a, 1).flatten())
+  expect salvager.finish() == 8
+}
