@@ -8,6 +8,18 @@ pub data Loss { first_row: Size, rows: Size }
 // A row comes with its number in the sweep.
 pub type Salvaged = row(Size, Row) | loss(Loss)
 
+// Why supplied settings were refused. `stray_excavation` holds the area's index.
+pub type SalvageError = no_strips | stray_excavation(Size)
+
+pub SalvageError is Shown {
+  fn text(self) -> Text {
+    match self {
+      :no_strips => "a sweep without strips can't be found by its settings"
+      :stray_excavation(index) => EncodeError.stray_excavation(index).text()
+    }
+  }
+}
+
 // Push the bytes in chunks of any size, and after each, call `next` until it returns none.
 //
 // The rows before `reported` have been given, or called lost. `ready` waits for the loss above it.
@@ -16,7 +28,21 @@ pub unique type Salvager { source: Source, reported: Size = 0, ready: (Size, Row
 // The settings are read just as a `Decoder` reads them.
 type Source = header(Decoder) | rows(Recovery)
 
-pub fn Salvager.new() -> Salvager { Salvager { source: :header(Decoder()) } }
+// Without `settings`, the bytes have to begin with the file's header. With those that the sweep was
+// written with, they may begin anywhere, and hold other sweeps too.
+pub fn Salvager.new(take settings: Settings? = none) -> Salvager fails SalvageError {
+  claim fails
+    == (settings is some(supplied)
+      and (supplied.strips is none
+        or supplied.excavations.any(area => area.first_column + area.columns > supplied.columns)))
+
+  supplied = settings else return Salvager { source: :header(Decoder()) }
+  if supplied.strips is none { fail :no_strips }
+  if supplied.find_stray_excavation() is some(index) { fail :stray_excavation(index) }
+  Salvager {
+    source: :rows(Recovery { finder: RowFinder(supplied), decoder: RowDecoder(supplied) }),
+  }
+}
 
 pub fn Salvager.push(edit self, bytes: [u8]) {
   match edit @source {
@@ -25,7 +51,7 @@ pub fn Salvager.push(edit self, bytes: [u8]) {
   }
 }
 
-// Returns none until `next` has read the header.
+// Returns none until `next` has read the header, unless they were supplied.
 pub fn Salvager.settings(self) -> read Settings? {
   if @source is :rows(recovery) { recovery.decoder.settings() } else { none }
 }

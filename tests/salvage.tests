@@ -5,7 +5,7 @@ import cavescan {
   no_return,
 }
 import codec
-import ./cards { Report, lost, parts_of, salvage }
+import ./cards { Report, lost, parts_of, rows_of, salvage }
 import ./scenes { with_strips }
 
 const a = Settings {
@@ -55,8 +55,8 @@ fn rows(first: Size, last: Size) -> List<Salvaged> {
   List.filled_by(last + 1 - first, i => Salvaged.row(first + i, restored[first + i]))
 }
 
-fn salvaged(card: [u8], take salvager: Salvager = Salvager()) -> Report {
-  salvage(salvager, card, each(1, 10_000))
+fn salvaged(card: [u8], settings: Settings? = none) -> Report {
+  salvage(Salvager(settings), card, each(1, 10_000))
 }
 
 fn with_row_zeroed(settings: Settings, row: Size) -> List<List<u8>> {
@@ -165,6 +165,42 @@ test "salvage fails if the settings are damaged or cut short" {
   expect salvaged(file[..each(0, 10)]) fails :truncated
   file[each(5, 10)] ^= 0x40
   expect salvaged(file) fails DecodeError.damaged(5)
+}
+
+test "supplied settings stand in for a lost header, if they're the sweep's own" {
+  card = with_row_zeroed(a, 0).flatten()
+  expect salvaged(card, a) == Report { pieces: lost(0, 3) + rows(3, 7), row_count: 8 }
+  expect salvaged(card, Settings { ..a, tolerance: Allowance { fixed: 3 } })
+    == Report { pieces: [], row_count: none }
+}
+
+test "damage to the header alone costs no row, if the settings are supplied" {
+  var file = encode(a, scanned)
+  file[..10].fill(0)
+  expect salvaged(file, a) == Report { pieces: rows(0, 7), row_count: 8 }
+}
+
+test "each sweep on a card is found by its settings" {
+  b = with_strips(a, 3, 2)
+  card = concat([
+    List.filled(1000, u8(255)),
+    encode(b, b_scanned),
+    encode(a, scanned),
+    List.filled(1000, u8(0)),
+  ])
+
+  b_rows = rows_of(b, b_scanned)
+  expect salvaged(card, a) == Report { pieces: rows(0, 7), row_count: 8 }
+  expect salvaged(card, b)
+    == Report { pieces: List.filled_by(8, y => Salvaged.row(y, b_rows[y])), row_count: 8 }
+}
+
+test "settings that no sweep with strips could have are refused" {
+  expect Salvager(no_strips) fails :no_strips
+  stray = Area { first_row: 0, first_column: 1, rows: 1, columns: 2 }
+  expect Salvager(Settings { ..a, excavations: [stray] }) fails :stray_excavation(0)
+  expect "{cavescan.SalvageError.stray_excavation(2)}"
+    == "excavation 2 reaches past the last column"
 }
 
 test "a header's last byte can be a mark's first" {
