@@ -12,7 +12,7 @@ must only panic explicitly
 part salvage, proofs/sweeps
 
 import system
-import ./coder/finder { RowFinder }
+import ./coder/finder { FoundRow, RowFinder }
 import ./coder/frames { FrameReader, FrameWriter, Remainder, file_bytes }
 import ./coder/header { can_start_header, header_bytes, header_of, read_header, version_of }
 import ./coder/jumps

@@ -269,3 +269,19 @@ test "a failure says what's wrong" {
   expect "{EncodeError.stray_excavation(2)}" == "excavation 2 reaches past the last column"
   expect "{DecodeError.too_large(9)}" == "the sweep has more cells than max_cells, which is 9"
 }
+
+test "salvage loses the rest of a strip to a bad row with a good checksum" {
+  var writer = FrameWriter(2), encoder = RowEncoder(striped), salvager = Salvager()
+  tag = tag_of(striped) else panic("strips have a tag")
+  writer.put(header_of(striped))
+  for y, row in scanned.chunks(4).list() {
+    if y != 1 { writer.put(mark_of(tag, :strip, y, writer.checksum)) }
+    bytes = encoder.encode(row)
+    writer.put(if y == 0 { bytes + [0, 0] } else { bytes })
+  }
+
+  salvager.push(writer.take_ready())
+  expect salvager.next() == Salvaged.loss(Loss { first_row: 0, rows: 2 })
+  expect salvager.next() is some(:row(2, row))
+    and row.distances == decode(encode(trench, scanned)).distances[8..]
+}

@@ -22,26 +22,38 @@ pub SalvageError is Shown {
 
 // Push the bytes in chunks of any size, and after each, call `next` until it returns none.
 //
-// The rows before `reported` have been given, or called lost. `ready` waits for the loss above it.
-pub unique type Salvager { source: Source, reported: Size = 0, ready: (Size, Row)? = none }
+// The rows `reported..end` have yet to be given or called lost. `ready` waits for the loss above
+// it.
+pub unique type Salvager { source: Source, reported: Size, end: Size, ready: (Size, Row)? = none }
 
 // The settings are read just as a `Decoder` reads them.
 type Source = header(Decoder) | rows(Recovery)
 
 // Without `settings`, the bytes have to begin with the file's header. With those that the sweep was
 // written with, they may begin anywhere, and hold other sweeps too.
-pub fn Salvager.new(take settings: Settings? = none) -> Salvager fails SalvageError {
+//
+// Only the rows and losses among `rows` rows from `first_row` are given. Other strips aren't
+// decoded.
+pub fn Salvager.new(
+  take settings: Settings? = none,
+  first_row: Size = 0,
+  rows: Size = system.no_limit,
+) -> Salvager fails SalvageError {
   claim fails
     == (settings is some(supplied)
       and (supplied.strips is none
         or supplied.excavations.any(area => area.first_column + area.columns > supplied.columns)))
 
-  supplied = settings else return Salvager { source: :header(Decoder()) }
+  // No row has the largest Size as its number.
+  end = min(first_row + rows, Size.largest())
+  Salvager { source: source_for(settings), reported: first_row, end }
+}
+
+fn source_for(take settings: Settings?) -> Source fails SalvageError {
+  supplied = settings else return :header(Decoder())
   if supplied.strips is none { fail :no_strips }
   if supplied.find_stray_excavation() is some(index) { fail :stray_excavation(index) }
-  Salvager {
-    source: :rows(Recovery { finder: RowFinder(supplied), decoder: RowDecoder(supplied) }),
-  }
+  :rows(Recovery { finder: RowFinder(supplied), decoder: RowDecoder(supplied) })
 }
 
 pub fn Salvager.push(edit self, bytes: [u8]) {
@@ -61,10 +73,17 @@ pub fn Salvager.settings(self) -> read Settings? {
 pub fn Salvager.next(edit self) -> Salvaged? fails DecodeError {
   @read_settings()
   :rows(recovery) = edit @source else return none
-  if @ready is none { @ready = recovery.next_row() }
+  if @ready is none { @ready = recovery.next_row(@reported, @end) }
 
   // A loss is held back until what follows it is known, so that it's given as one run.
-  lost_until = if @ready is some((number, _)) { number } else { try recovery.finder.row_count }
+  lost_until = if @ready is some((number, _)) {
+    number
+  } else if recovery.finder.passed > @end {
+    @end
+  } else {
+    min(try recovery.finder.row_count, @end)
+  }
+
   if @reported < lost_until {
     first_row = replace(edit @reported, lost_until)
     return :loss(Loss { first_row, rows: lost_until - first_row })
@@ -101,21 +120,29 @@ fn Salvager.read_settings(edit self) fails DecodeError {
   @source = :rows(Recovery { finder, decoder: rows })
 }
 
-// Decodes the rows that are found. `is_in_step` is false after a bad row, until the next strip.
+// Decodes the rows that are found. `is_in_step` says whether the last of them was decoded.
 type Recovery { finder: RowFinder, decoder: RowDecoder, is_in_step: Bool = false }
 
-fn Recovery.next_row(edit self) -> (Size, Row)? {
+// Returns the next row in `first..end` that can be read.
+fn Recovery.next_row(edit self, first: Size, end: Size) -> (Size, Row)? {
+  first_needed = @decoder.settings().strip_start(first)
   while @finder.next(@decoder.settings()) is some(found) {
-    if @decoder.settings().starts_strip(found.number) {
-      @decoder.skip_to(found.number)
-    } else if not @is_in_step {
-      continue
-    }
-
-    row = @decoder.decode(found.payload) catch _ { none }
+    is_needed = first < end and first_needed <= found.number < end
+    row = if is_needed { @decode(found) } else { none }
     @is_in_step = row is not none
-    if row is some(restored) { return (found.number, restored) }
+    if row is some(restored) and found.number >= first { return (found.number, restored) }
   }
 
   none
+}
+
+// Returns none for a bad row under a good checksum, and for the rest of its strip.
+fn Recovery.decode(edit self, found: FoundRow) -> Row? {
+  if @decoder.settings().starts_strip(found.number) {
+    @decoder.skip_to(found.number)
+  } else if not @is_in_step {
+    return none
+  }
+
+  @decoder.decode(found.payload) catch _ { none }
 }

@@ -228,3 +228,32 @@ test "finish counts the rows, even if they weren't taken" {
   salvager.push(with_row_zeroed(a, 1).flatten())
   expect salvager.finish() == 8
 }
+
+fn in_range(card: [u8], first_row: Size, count: Size) -> Report {
+  salvage(Salvager(first_row: first_row, rows: count), card, each(1, 10_000))
+}
+
+test "a range gives only its own rows and losses" {
+  card = with_row_zeroed(a, 1).flatten()
+  (first_row, count, pieces) = each<(Size, Size, List<Salvaged>)>(
+    (4, 2, rows(4, 5)),
+    (2, 2, lost(2, 1) + rows(3, 3)),
+    (7, 100, rows(7, 7)),
+    (1, 0, []),
+    (0, 2, rows(0, 0) + lost(1, 1)),
+    (8, 1, []),
+    (Size.largest(), Size.largest(), []),
+  )
+
+  expect in_range(card, first_row, count) == Report { pieces, row_count: 8 }
+}
+
+test "without the end, a range has a loss only if a later row is found" {
+  parts = with_row_zeroed(a, 1)
+  expect in_range(parts[..4].flatten(), 1, 2) == Report { pieces: lost(1, 2), row_count: none }
+  expect in_range(parts[..3].flatten(), 1, 2) == Report { pieces: [], row_count: none }
+}
+
+test "a range can be taken from a file without strips" {
+  expect in_range(encode(no_strips, scanned), 4, 2) == Report { pieces: rows(4, 5), row_count: 8 }
+}
