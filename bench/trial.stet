@@ -1,12 +1,11 @@
 // Codes a sweep of the demo's cave a row at a time, checks every cell, and times both directions.
 
-import cavescan { Allowance, Area, Columns, Decoder, Encoder, Settings }
+import cavescan { Allowance, Area, Columns, Decoder, Encoder, Settings, Strips }
 import ../demo/cave { Scanner }
 
 pub data Trial { bits_per_cell: F64, encoding_ns_per_cell: F64, decoding_ns_per_cell: F64 }
 
-// Panics if a cell comes back wrong.
-pub fn run(columns: Columns, rows: u32) -> Trial {
+pub fn settings_for(columns: Columns, rows: u32) -> Settings {
   trench = Area {
     first_row: rows / 4 * 3,
     first_column: u32(columns / 12),
@@ -14,14 +13,19 @@ pub fn run(columns: Columns, rows: u32) -> Trial {
     columns: u32(columns / 6),
   }
 
-  settings = Settings {
+  Settings {
     columns,
     tolerance: Allowance { fixed: 20, ppm: 500 },
     jump: Allowance { fixed: 500, ppm: 50_000 },
     excavations: [trench],
     excavation_tolerance: Allowance { fixed: 5 },
   }
+}
 
+// Panics if a cell comes back wrong.
+pub fn run(columns: Columns, rows: u32, strips: Strips? = none) -> Trial {
+  settings = Settings { ..settings_for(columns, rows), strips }
+  trench = settings.excavations[0]
   var scanner = Scanner(columns, rows), encoder = Encoder(settings), decoder = Decoder()
   var size = 0, encoding = 0s, decoding = 0s
   for y in 0..Int(rows) {

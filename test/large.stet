@@ -1,7 +1,7 @@
 // Checks every cell of a large sweep, of the widest one that the format allows, and of a tall one.
 // Then reads back a header of several megabytes.
 
-import cavescan { Allowance, Area, Decoder, Settings }
+import cavescan { Allowance, Area, Decoder, Settings, Strips }
 import ../bench/trial
 
 fn main() {
@@ -9,6 +9,7 @@ fn main() {
   if bits > 1.0 { panic("the cave took {bits} bits a cell") }
 
   _ = trial.run(cavescan.max_columns, 5)
+  _ = trial.run(cavescan.max_columns, 3, Strips { rows: 2, sweep_number: 1 })
   _ = trial.run(12, 100_000)
   read_back_areas(1_000_000)
 }
