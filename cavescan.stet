@@ -13,10 +13,10 @@ part salvage, proofs/sweeps
 
 import system
 import ./coder/finder { FoundRow, RowFinder }
-import ./coder/frames { FrameReader, FrameWriter, Remainder, file_bytes }
+import ./coder/frames { FrameReader, FrameWriter, Remainder, checksum_after, file_bytes }
 import ./coder/header { can_start_header, header_bytes, header_of, read_header, version_of }
 import ./coder/jumps
-import ./coder/marks { end_of, mark_of, tag_for, tag_of }
+import ./coder/marks { end_bytes, end_of, mark_bytes, mark_of, tag_for, tag_of }
 import ./coder/rows { History, RowDecoder, RowEncoder, max_row_size }
 import ./coder/rules { one_more_row, row_of }
 import ./coder/settings
@@ -49,9 +49,7 @@ pub EncodeError is Shown {
 
 // Write out what each call returns, in order, and that's the file.
 pub unique type Encoder { rows: RowEncoder, frames: FrameWriter, tag: u64? }
-  claim @frames.payloads == payloads_of(@rows.history)
-  claim @frames.version == version_of(@rows.history.settings)
-    and @tag == tag_for(@rows.history.settings)
+  claim has_written(@frames, @rows.history) and @tag == tag_for(@rows.history.settings)
 
 // An excavation that's off the grid is refused, since its owner may expect it to wrap around.
 pub fn Encoder.new(take settings: Settings) -> Encoder fails EncodeError {
@@ -90,7 +88,19 @@ pub fn Encoder.add_row(edit self, distances: [u32]) -> List<u8> fails EncodeErro
     @frames.put(mark_of(tag, :strip, number, @frames.checksum))
   }
 
-  @frames.put(@rows.encode(distances))
+  bytes = @rows.encode(distances)
+  @frames.put(bytes)
+  prove every later: Later {
+    payloads_of(before.settings, row_bytes(@rows.history) + later.rows)
+      == @frames.payloads
+        + payloads_from(before.settings, later.rows, number + 1, @frames.checksum, false)
+  } by {
+    spec rest = [bytes] + later.rows
+    prove row_bytes(@rows.history) + later.rows == row_bytes(before) + rest
+    prove rest[1..] == later.rows
+    written_before(old @frames, before, Later { rows: rest })
+  }
+
   @frames.take_ready()
 }
 
@@ -98,6 +108,7 @@ pub fn Encoder.add_row(edit self, distances: [u32]) -> List<u8> fails EncodeErro
 pub fn Encoder.finish(take self) -> List<u8> {
   claim @frames.taken + result == file_of(@rows.history)
 
+  proof written_before(@frames, @rows.history, Later { rows: [] })
   @frames.put(end_of(@tag, @rows.next_number(), @frames.checksum))
   @frames.take_ready()
 }
@@ -232,6 +243,17 @@ fn Decoder.read_row(edit self) -> Row? fails DecodeError {
 
 // Reads a row, a strip's mark or the end, if the whole of its frame has come.
 fn Decoder.read_frame(edit self) -> Row? fails DecodeError {
+  claim every progress: Progress {
+    if (old self).is_at(progress) and old @rows is not none and old @stage is not :ended {
+      succeeds
+        and if old @stage is :reading and @stage is :marked {
+          result is none and @is_at(progress)
+        } else {
+          @has_answered(progress, result)
+        }
+    }
+  }
+
   edit decoder = @rows else return none
   number = decoder.next_number()
   link = @frames.checksum
@@ -260,6 +282,8 @@ fn Decoder.read_settings(edit self) fails DecodeError {
       succeeds and @is_at(progress) and (@rows is not none or not progress.to_come.is_empty())
     }
   }
+
+  claim if old @rows is none and @rows is some(decoder) { succeeds and decoder.next_number() == 0 }
 
   frame = @frames.next(system.no_limit) else return @check_partial_header()
   settings = read_header(frame.payload, @frames.version) catch _ { fail :damaged(frame.offset) }

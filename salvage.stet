@@ -25,6 +25,8 @@ pub SalvageError is Shown {
 // The rows `reported..end` have yet to be given or called lost. `ready` waits for the loss above
 // it.
 pub unique type Salvager { source: Source, reported: Size, end: Size, ready: (Size, Row)? = none }
+  claim if @ready is some((number, _)) { @reported <= number < @end }
+  claim if @source is :header(decoder) { decoder.rows is none }
 
 // The settings are read just as a `Decoder` reads them.
 type Source = header(Decoder) | rows(Recovery)
@@ -98,9 +100,10 @@ pub fn Salvager.next(edit self) -> Salvaged? fails DecodeError {
 // can't. Take the rows and losses first, since it discards any that are left.
 pub fn Salvager.finish(take self) -> Size? fails DecodeError {
   while @next() is not none {}
-  match edit @source {
+  match take @source {
     :rows(recovery) => recovery.finder.row_count
-    :header(decoder) => {
+    :header(unread) => {
+      var decoder = unread
       decoder.finish()
       panic("a sweep can't end before its header")
     }
@@ -122,13 +125,19 @@ fn Salvager.read_settings(edit self) fails DecodeError {
 
 // Decodes the rows that are found. `is_in_step` says whether the last of them was decoded.
 type Recovery { finder: RowFinder, decoder: RowDecoder, is_in_step: Bool = false }
+  claim @decoder.next_number() <= @finder.passed
 
 // Returns the next row in `first..end` that can be read.
 fn Recovery.next_row(edit self, first: Size, end: Size) -> (Size, Row)? {
+  claim if result is some((number, _)) { first <= number < end and @finder.passed == number + 1 }
+  claim terminates
+
   first_needed = @decoder.settings().strip_start(first)
   while @finder.next(@decoder.settings()) is some(found) {
+    decreases Size.largest() - @finder.passed
+
     is_needed = first < end and first_needed <= found.number < end
-    row = if is_needed { @decode(found) } else { none }
+    row = if is_needed { restore(edit @decoder, found, @is_in_step) } else { none }
     @is_in_step = row is not none
     if row is some(restored) and found.number >= first { return (found.number, restored) }
   }
@@ -137,12 +146,15 @@ fn Recovery.next_row(edit self, first: Size, end: Size) -> (Size, Row)? {
 }
 
 // Returns none for a bad row under a good checksum, and for the rest of its strip.
-fn Recovery.decode(edit self, found: FoundRow) -> Row? {
-  if @decoder.settings().starts_strip(found.number) {
-    @decoder.skip_to(found.number)
-  } else if not @is_in_step {
+fn restore(edit decoder: RowDecoder, found: FoundRow, is_in_step: Bool) -> Row? {
+  require decoder.next_number() <= found.number
+  claim decoder.next_number() <= found.number + 1
+
+  if decoder.settings().starts_strip(found.number) {
+    decoder.skip_to(found.number)
+  } else if not is_in_step {
     return none
   }
 
-  @decoder.decode(found.payload) catch _ { none }
+  decoder.decode(found.payload) catch _ { none }
 }

@@ -183,7 +183,7 @@ pub inline fn Writer.put_bits(edit self, number: Size, count: BitCount) {
 // Returns the bytes of all that was put since the last call.
 pub fn Writer.flush(edit self) -> List<u8> {
   claim past(stream_of(result), old @spans) == empty_stream()
-  claim @spans.is_empty() and result.size <= max_size(old @spans.size)
+  claim @spans.is_empty() and result.size <= max_size(old @spans.size) and result.size % 2 == 0
 
   var bytes = List.filled(max_size(@spans.size), u8(0)), size = 0
   var first = lowest_state, second = lowest_state

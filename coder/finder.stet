@@ -24,6 +24,7 @@ pub type RowFinder {
   pub readonly passed: Size = 0,
   pub readonly row_count: Size? = none,
 } where used <= buffer.size
+  claim if @row_count is some(count) { count >= @passed }
 
 // For bytes that may begin anywhere.
 pub fn RowFinder.new(settings: Settings) -> RowFinder { RowFinder { tag: tag_of(settings) } }
@@ -59,13 +60,32 @@ fn RowFinder.search_start(self) -> Size { max(@used - (mark_size - 1), 0) }
 // Returns none if it needs more bytes, or the sweep has ended. The numbers rise, and each row
 // either starts a strip or was written just after the one that was returned before it.
 pub fn RowFinder.next(edit self, settings: Settings) -> FoundRow? {
+  claim @has_moved_on(old self, settings, result)
+  claim if old @row_count is not none { result is none and @row_count == old @row_count }
+  claim terminates
+
   while @row_count is none {
+    decreases @buffer.size - @used
+    invariant @passed == old @passed
+
     if @follow_trail(settings) is some(row) { return row }
     if @row_count is not none or @used == @buffer.size { break }
     @look_further()
   }
 
   none
+}
+
+spec fn RowFinder.has_moved_on(
+  self,
+  before: RowFinder,
+  settings: Settings,
+  answer: FoundRow?,
+) -> Bool {
+  row = answer else return @passed == before.passed
+  @passed == row.number + 1
+    and (row.number == before.passed
+      or row.number > before.passed and settings.starts_strip(row.number))
 }
 
 // Gives the trail all the bytes before the next mark's last, or else moves on to that mark.
@@ -98,8 +118,13 @@ fn RowFinder.move_to(edit self, mark: Mark) {
 
 // Returns the trail's next row that's of use, if it has the bytes for one.
 fn RowFinder.follow_trail(edit self, settings: Settings) -> FoundRow? {
+  proved require @row_count is none
+  claim @has_moved_on(old self, settings, result)
+
   edit trail = @trail else return none
   loop {
+    decreases trail.frames.unread().size
+
     number = trail.number
     link = trail.frames.checksum
     frame = try (trail.frames.next(max_row_size(settings.columns)) catch _ { break })

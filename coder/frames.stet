@@ -45,7 +45,7 @@ spec fn signature(version: Version) -> List<u8> { magic + [version] }
 
 // The running checksum leaves out the earlier checksums. A CRC that's fed its own value always
 // comes to the same number, and would forget all that came before.
-spec fn checksum_after(checksum: u32, payload: [u8]) -> u32 {
+pub spec fn checksum_after(checksum: u32, payload: [u8]) -> u32 {
   crc.crc32c_of(checksum, leb128.encoding(payload.size) + payload)
 }
 
@@ -101,6 +101,7 @@ pub fn FrameWriter.new(version: Version) -> FrameWriter {
 
 pub fn FrameWriter.put(edit self, payload: [u8]) {
   claim @payloads == old @payloads + [payload] and @taken == old @taken
+  claim @checksum == checksum_after(old @checksum, payload) and @version == old @version
 
   start = @ready.size
   leb128.put(edit @ready, u64(payload.size))
@@ -184,9 +185,10 @@ pub fn FrameReader.next(edit self, max_size: Int) -> Frame? fails DecodeError {
         and if result is some(frame) {
           frame.payload == payload
             and @offset > 0
+            and @checksum == checksum_after(old @checksum, payload)
             and @awaits(Remainder { ..rest, payloads: rest.payloads[1..] })
         } else {
-          @awaits(rest) and not rest.to_come.is_empty()
+          @awaits(rest) and @checksum == old @checksum and not rest.to_come.is_empty()
         }
     }
   }

@@ -127,6 +127,7 @@ pub spec fn History.is_valid(self) -> Bool {
         and row.context.rounder == @start.rounder
         and row.context.rows_begun == y + 1
         and 0 < row.bytes.size <= max_row_size(@settings.columns)
+        and row.bytes.size % 2 == 0
         and row.is_true(y, @above(y))
         and row.follows(@context_before(y))
     }

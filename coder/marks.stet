@@ -21,12 +21,19 @@ pub spec fn tag_for(settings: Settings) -> u64? {
   if settings.strips is none { none } else { crc.crc64_of(0, header_bytes(settings)) }
 }
 
-pub spec fn mark_bytes(tag: u64, kind: MarkKind, row: Size, link: u32) -> List<u8> {
+pub spec fn mark_bytes(tag: u64, kind: MarkKind, row: Int, link: u32) -> List<u8> {
   opaque
 
   claim result.size == payload_size and result[8] == Int(kind)
 
-  tag.le_bytes()[..] + [u8(Int(kind))] + u64(row).le_bytes()[..] + link.le_bytes()[..]
+  tag.le_bytes()[..]
+    + [u8(Int(kind))]
+    + u64(row.floor_mod(1 << 60)).le_bytes()[..]
+    + link.le_bytes()[..]
+}
+
+pub spec fn end_bytes(tag: u64?, rows: Int, link: u32) -> List<u8> {
+  if tag is some(known) { mark_bytes(known, :end, rows, link) } else { [] }
 }
 
 // ## Writing
@@ -46,6 +53,8 @@ pub fn mark_of(tag: u64, kind: MarkKind, row: Size, link: u32) -> List<u8> {
 
 // The payload of a file's last frame. No row is like it, since a row's size is even and not 0.
 pub fn end_of(tag: u64?, rows: Size, link: u32) -> List<u8> {
+  claim result == end_bytes(tag, rows, link)
+
   if tag is some(known) { mark_of(known, :end, rows, link) } else { [] }
 }
 

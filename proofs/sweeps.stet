@@ -2,14 +2,60 @@
 
 part of cavescan
 
-// What goes in the frames, apart from the empty one at the end.
-spec fn payloads_of(history: History) -> List<List<u8>> {
-  [header_bytes(history.settings)] + history.rows.map(row => row.bytes)
+// What goes in the frames from row y to the end, after a frame whose checksum is `link`. `rows` are
+// those rows' bytes, and `is_marked` says that the first one's mark has been put already.
+spec fn payloads_from(
+  settings: Settings,
+  rows: [List<u8>],
+  y: Int,
+  link: u32,
+  is_marked: Bool,
+) -> List<List<u8>> {
+  decreases (rows.size, Int(not is_marked))
+  claim not result.is_empty()
+
+  row = rows.first() else return [end_bytes(tag_for(settings), y, link)]
+  if not is_marked
+      and tag_for(settings) is some(tag)
+      and settings.strips is some(strips)
+      and y % strips.rows == 0 {
+    mark = mark_bytes(tag, :strip, y, link)
+    return [mark] + payloads_from(settings, rows, y, checksum_after(link, mark), true)
+  }
+
+  [row] + payloads_from(settings, rows[1..], y + 1, checksum_after(link, row), false)
 }
+
+// What goes in all the frames, for rows with these bytes.
+spec fn payloads_of(settings: Settings, rows: [List<u8>]) -> List<List<u8>> {
+  header = header_bytes(settings)
+  [header] + payloads_from(settings, rows, 0, checksum_after(0, header), false)
+}
+
+spec fn row_bytes(history: History) -> List<List<u8>> { history.rows.map(row => row.bytes) }
 
 // The whole file, once the encoder has finished.
 spec fn file_of(history: History) -> List<u8> {
-  file_bytes(version_of(history.settings), payloads_of(history) + [[]])
+  file_bytes(version_of(history.settings), payloads_of(history.settings, row_bytes(history)))
+}
+
+// The bytes of rows that have yet to be added.
+spec data Later { rows: List<List<u8>> }
+
+// Whether the frames are the start of the history's file, whatever rows come later.
+spec fn has_written(frames: FrameWriter, history: History) -> Bool {
+  frames.version == version_of(history.settings) and every later: Later {
+    payloads_of(history.settings, row_bytes(history) + later.rows)
+      == frames.payloads
+        + payloads_from(history.settings, later.rows, history.rows.size, frames.checksum, false)
+  }
+}
+
+proof fn written_before(frames: FrameWriter, history: History, later: Later) {
+  require has_written(frames, history)
+  claim payloads_of(history.settings, row_bytes(history) + later.rows)
+    == frames.payloads
+      + payloads_from(history.settings, later.rows, history.rows.size, frames.checksum, false)
 }
 
 // Whether an encoder could have done this, and its file isn't too large for any list to hold.
@@ -20,13 +66,8 @@ spec fn is_readable(history: History) -> Bool {
 // How far a decoder has got in an encoder's file: the rows it has returned, and what isn't pushed.
 spec data Progress { history: History, rows: Int, to_come: List<u8> }
 
-spec fn Progress.remainder(self, frames_read: Int) -> Remainder {
-  payloads = payloads_of(@history) + [[]]
-  Remainder {
-    version: version_of(@history.settings),
-    payloads: payloads[frames_read.clamp(0, payloads.size)..],
-    to_come: @to_come,
-  }
+spec fn Progress.remainder(self, payloads: [List<u8>]) -> Remainder {
+  Remainder { version: version_of(@history.settings), payloads, to_come: @to_come }
 }
 
 // Whether the decoder has read that much of the file, and holds the rest of what was pushed.
@@ -37,12 +78,25 @@ spec fn Decoder.is_at(self, progress: Progress) -> Bool {
     return false
   }
 
-  decoder =
-    @rows else return @stage is :reading and rows == 0 and @frames.awaits(progress.remainder(0))
+  decoder = @rows
+    else return @stage is :reading
+      and rows == 0
+      and @frames.checksum == 0
+      and @frames.awaits(progress.remainder(payloads_of(history.settings, row_bytes(history))))
 
-  decoder.is_before(history, rows) and match @stage {
-    :reading => @frames.awaits(progress.remainder(rows + 1))
-    :marked => false
+  decoder.is_before(history, rows) and @tag == tag_for(history.settings) and match @stage {
+    :reading | :marked => (@stage is :reading or rows < history.rows.size)
+      and @frames.awaits(
+        progress.remainder(
+          payloads_from(
+            history.settings,
+            row_bytes(history)[rows..],
+            rows,
+            @frames.checksum,
+            @stage is :marked,
+          )
+        )
+      )
     :ended => rows == history.rows.size and @frames.unread().is_empty() and to_come.is_empty()
     :failed(_) => false
   }
