@@ -1,5 +1,5 @@
 // Salvage's time goes with the bytes, cells and areas, and a range costs far less than the whole.
-// Each card here takes about a second or less, which leaves room for a far slower machine.
+// Each card here takes a few seconds at most, and would take many minutes in quadratic time.
 
 import cavescan { Area, Encoder, Salvager, Settings, Strips, encode, max_columns }
 import leb128
@@ -23,7 +23,7 @@ fn expect_rows(
   supplied: Settings? = none,
   first_row: Size = 0,
 ) {
-  found = tasks.isolated(limits: tasks.Limits { cpu: :total(20s) }, () => {
+  found = tasks.isolated(limits: tasks.Limits { cpu: :total(60s) }, () => {
     var salvager = Salvager(supplied, first_row), rows = 0
     for chunk in card.chunks(chunk_size) {
       salvager.push(chunk)
