@@ -9,7 +9,7 @@ pub module
 // The decoder reads outside bytes, so every index, shift and sum has to be proved safe.
 must only panic explicitly
 
-part salvage, proofs/sweeps
+part salvage, proofs/salvages, proofs/sweeps
 
 import system
 import ./coder/finder { FoundRow, RowFinder }

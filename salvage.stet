@@ -27,6 +27,11 @@ pub SalvageError is Shown {
 pub unique type Salvager { source: Source, reported: Size, end: Size, ready: (Size, Row)? = none }
   claim if @ready is some((number, _)) { @reported <= number < @end }
   claim if @source is :header(decoder) { decoder.rows is none }
+  claim if @ready is some((number, row)) {
+    @source is :rows(recovery) and recovery.finder.passed == number + 1 and every history: History {
+      if recovery.has_found_only(history) { history.is_restored(number, row.distances, row.cells) }
+    }
+  }
 
 // The settings are read just as a `Decoder` reads them.
 type Source = header(Decoder) | rows(Recovery)
@@ -45,6 +50,9 @@ pub fn Salvager.new(
     == (settings is some(supplied)
       and (supplied.strips is none
         or supplied.excavations.any(area => area.first_column + area.columns > supplied.columns)))
+  claim if succeeds {
+    result.reported == first_row and result.end <= first_row + rows
+  }
 
   // No row has the largest Size as its number.
   end = min(first_row + rows, Size.largest())
@@ -59,6 +67,9 @@ fn source_for(take settings: Settings?) -> Source fails SalvageError {
 }
 
 pub fn Salvager.push(edit self, bytes: [u8]) {
+  claim @reported == old @reported and @end == old @end
+  claim @is_past_a_loss() == (old self).is_past_a_loss()
+
   match edit @source {
     :header(decoder) => decoder.push(bytes)
     :rows(recovery) => recovery.finder.push(bytes)
@@ -73,6 +84,33 @@ pub fn Salvager.settings(self) -> read Settings? {
 // Returns the next row or run of lost rows. Returns none if it needs more bytes, or the sweep has
 // ended. It only fails if the settings can't be read, and then every later call fails too.
 pub fn Salvager.next(edit self) -> Salvaged? fails DecodeError {
+  // Each begins just where the one before ended, and is in the range.
+  claim @end == old @end
+  claim if succeeds and result is some(piece) {
+    old @reported < @reported <= @end and match piece {
+      :row(number, _) => number == old @reported and @reported == number + 1
+      :loss(loss) => loss.first_row == old @reported and @reported == loss.first_row + loss.rows
+    }
+  } else {
+    @reported == old @reported
+  }
+
+  // No loss follows another, or is a guess.
+  claim if succeeds and result is some(:loss(_)) {
+    not (old self).is_past_a_loss() and @is_past_a_loss() and @knows_of_rows_before(@reported)
+  }
+
+  claim if (fails or result is none) and (old self).is_past_a_loss() { @is_past_a_loss() }
+
+  // Rule 8, unless a checksum has been fooled.
+  claim every history: History {
+    if succeeds and result is some(:row(number, row)) and @has_found_only(history) {
+      history.is_restored(number, row.distances, row.cells)
+    }
+  }
+
+  claim terminates
+
   @read_settings()
   :rows(recovery) = edit @source else return none
   if @ready is none { @ready = recovery.next_row(@reported, @end) }
@@ -99,7 +137,10 @@ pub fn Salvager.next(edit self) -> Salvaged? fails DecodeError {
 // Returns how many rows the sweep has, or none if its end can't be read. Fails if the settings
 // can't. Take the rows and losses first, since it discards any that are left.
 pub fn Salvager.finish(take self) -> Size? fails DecodeError {
-  while @next() is not none {}
+  claim terminates
+
+  while @next() is not none { decreases @end - @reported }
+
   match take @source {
     :rows(recovery) => recovery.finder.row_count
     :header(unread) => {
@@ -126,10 +167,23 @@ fn Salvager.read_settings(edit self) fails DecodeError {
 // Decodes the rows that are found. `is_in_step` says whether the last of them was decoded.
 type Recovery { finder: RowFinder, decoder: RowDecoder, is_in_step: Bool = false }
   claim @decoder.next_number() <= @finder.passed
+  claim every history: History {
+    if @is_in_step and @has_found_only(history) { @decoder.is_before(history, @finder.passed) }
+  }
 
 // Returns the next row in `first..end` that can be read.
 fn Recovery.next_row(edit self, first: Size, end: Size) -> (Size, Row)? {
   claim if result is some((number, _)) { first <= number < end and @finder.passed == number + 1 }
+  claim if old @finder.row_count is not none {
+    result is none and @finder.row_count == old @finder.row_count
+  }
+
+  claim every history: History {
+    if result is some((number, row)) and @has_found_only(history) {
+      history.is_restored(number, row.distances, row.cells)
+    }
+  }
+
   claim terminates
 
   first_needed = @decoder.settings().strip_start(first)
@@ -148,7 +202,20 @@ fn Recovery.next_row(edit self, first: Size, end: Size) -> (Size, Row)? {
 // Returns none for a bad row under a good checksum, and for the rest of its strip.
 fn restore(edit decoder: RowDecoder, found: FoundRow, is_in_step: Bool) -> Row? {
   require decoder.next_number() <= found.number
-  claim decoder.next_number() <= found.number + 1
+  claim decoder.next_number() <= found.number + 1 and decoder.settings() == (old decoder).settings()
+  claim every history: History {
+    if history.is_valid()
+        and history.settings == decoder.settings()
+        and is_written(history, found)
+        and (history.settings.starts_strip(found.number)
+          or is_in_step and (old decoder).is_before(history, found.number)) {
+      result is some(row)
+        and history.is_restored(found.number, row.distances, row.cells)
+        and decoder.is_before(history, found.number + 1)
+    }
+  }
+
+  claim if not is_in_step and not decoder.settings().starts_strip(found.number) { result is none }
 
   if decoder.settings().starts_strip(found.number) {
     decoder.skip_to(found.number)

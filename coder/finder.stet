@@ -15,6 +15,7 @@ type Trail { frames: FrameReader, number: Size }
 
 // `buffer[used..]` hasn't been looked at. `passed` is the number after that of the last row found,
 // and `checksum` is that row's. `row_count` is known once the sweep's end has been found.
+// `found` is all that `next` has returned.
 pub type RowFinder {
   tag: u64?,
   buffer: List<u8> = [],
@@ -23,6 +24,7 @@ pub type RowFinder {
   checksum: u32 = 0,
   pub readonly passed: Size = 0,
   pub readonly row_count: Size? = none,
+  pub readonly found: ProofOnly<List<FoundRow>> = proof_only([]),
 } where used <= buffer.size
   claim if @row_count is some(count) { count >= @passed }
 
@@ -66,7 +68,7 @@ pub fn RowFinder.next(edit self, settings: Settings) -> FoundRow? {
 
   while @row_count is none {
     decreases @buffer.size - @used
-    invariant @passed == old @passed
+    invariant @passed == old @passed and @found == old @found
 
     if @follow_trail(settings) is some(row) { return row }
     if @row_count is not none or @used == @buffer.size { break }
@@ -82,8 +84,9 @@ spec fn RowFinder.has_moved_on(
   settings: Settings,
   answer: FoundRow?,
 ) -> Bool {
-  row = answer else return @passed == before.passed
+  row = answer else return @passed == before.passed and @found == before.found
   @passed == row.number + 1
+    and @found == before.found + [row]
     and (row.number == before.passed
       or row.number > before.passed and settings.starts_strip(row.number))
 }
@@ -140,7 +143,9 @@ fn RowFinder.follow_trail(edit self, settings: Settings) -> FoundRow? {
 
     @passed = trail.number
     @checksum = trail.frames.checksum
-    return FoundRow { number, payload: frame.payload }
+    row = FoundRow { number, payload: frame.payload }
+    @found = proof_only(@found + [row])
+    return row
   }
 
   @trail = none
