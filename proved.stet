@@ -2,6 +2,7 @@
 // `Decoder`, which say the same of a file that's written by rows and pushed in any chunks.
 
 import ./cavescan { Settings, Sweep, decode, encode }
+import ./coder/rounding { rounded }
 import ./coder/rules { is_kept, is_marked, is_within, row_of }
 
 // The excavations are on the grid, and the distances fill whole rows.
@@ -51,9 +52,17 @@ pub fn round_trip(settings: Settings, scanned: [u32]) -> Sweep {
     }
   }
 
+  // A restored distance depends on no strip, and on no other cell.
+  claim if succeeds {
+    every i in 0..scanned.size {
+      result.distances[i] == rounded(settings, i / columns, i % columns, scanned[i])
+    }
+  }
+
   sweep = decode(encode(settings, scanned))
   prove every i in 0..scanned.size {
     is_kept(settings, i / columns, i % columns, scanned[i], sweep.distances[i])
+      and sweep.distances[i] == rounded(settings, i / columns, i % columns, scanned[i])
   } by {
     cell_in_row(scanned, columns, i)
     cell_in_row(sweep.distances, columns, i)
@@ -69,6 +78,16 @@ pub fn round_trip(settings: Settings, scanned: [u32]) -> Sweep {
   }
 
   sweep
+}
+
+// Rule 10.
+pub fn with_and_without_strips(settings: Settings, scanned: [u32]) -> (Sweep, Sweep) {
+  claim succeeds == is_sweep(settings, scanned)
+  claim if succeeds {
+    result.0.distances == result.1.distances and result.0.cells == result.1.cells
+  }
+
+  (round_trip(settings, scanned), round_trip(Settings { ..settings, strips: none }, scanned))
 }
 
 // Rule 6, for a file that's unfinished: however it's cut short, it's never read as a smaller sweep.

@@ -133,11 +133,15 @@ pub spec fn History.is_valid(self) -> Bool {
     }
 }
 
-// Whether a restored row keeps rules 1 to 4, for the distances that the encoder was given as row y.
+// Whether a restored row keeps rules 1 to 4 and 10, for the distances that the encoder was given as
+// row y.
 pub spec fn History.is_restored(self, y: Int, distances: [u32], cells: [Cell]) -> Bool {
   0 <= y < @rows.size
     and is_row_kept(@settings, y, @rows[y].scanned, distances)
     and is_row_marked(@above(y), @rows[y].scanned, @settings.jump, cells)
+    and every x in 0..distances.size {
+      distances[x] == rounded(@settings, y, x, @rows[y].scanned[x])
+    }
 }
 
 // Whether a decoder knows just what the encoder did before row y.

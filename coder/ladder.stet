@@ -67,7 +67,10 @@ spec fn is_chain(bands: [Band], limits: Limits) -> Bool {
         and bands[i].first_level == bands[i - 1].last_level + 1
     })
     and (every j in 0..bands.size {
-      every i in 0..j { bands[i].last_level < bands[j].first_level }
+      every i in 0..j {
+        bands[i].last_level < bands[j].first_level
+          and bands[i].last_distance < bands[j].first_distance
+      }
     })
 }
 
@@ -77,6 +80,8 @@ pub type Ladder { pub readonly limits: Limits, bands: List<Band> }
 
 pub fn Ladder.new(limits: Limits) -> Ladder {
   claim result.limits == limits
+  claim never panics
+  claim terminates
 
   var bands = List<Band>(), distance = 1, level = 1
   while distance <= farthest {
@@ -115,6 +120,9 @@ fn band_from(first_distance: u32, first_level: u32, limits: Limits) -> Band {
 fn Ladder.band_with_distance(self, distance: u32) -> Band {
   require distance != no_return
   claim @bands.has(result) and result.has_distance(distance)
+  claim every band in @bands {
+    if band.has_distance(distance) { result == band }
+  }
 
   @bands[@bands.partition_point(band => band.last_distance < distance)]
 }
@@ -138,6 +146,14 @@ pub spec fn Ladder.restored(self, level: u32) -> u32? {
   band.distance_of(level)
 }
 
+// What a distance is restored to, whatever its neighbors are.
+pub spec fn Ladder.middle_for(self, distance: u32) -> u32 {
+  opaque
+  if distance == no_return { return no_return }
+  band = @band_with_distance(distance)
+  band.distance_of(band.level_of(distance))
+}
+
 // Whether a distance came back close enough, and is missing only if it was missing before.
 pub spec fn Limits.accept(self, distance: u32, restored: u32?) -> Bool {
   restored is some(back)
@@ -149,11 +165,13 @@ pub spec fn Limits.accept(self, distance: u32, restored: u32?) -> Bool {
 pub fn Ladder.round(self, distances: [u32], edit levels: [u32]) {
   require levels.size == distances.size
   claim every x in 0..levels.size { @limits.accept(distances[x], @restored(levels[x])) }
+  claim every x in 0..levels.size { @restored(levels[x]) == @middle_for(distances[x]) }
 
   var band = @bands[0]
   for x, distance in distances {
     invariant @bands.has(band)
     invariant every done in 0..x { @limits.accept(distances[done], @restored(levels[done])) }
+    invariant every done in 0..x { @restored(levels[done]) == @middle_for(distances[done]) }
 
     if distance == no_return {
       levels[x] = 0

@@ -8,8 +8,16 @@ pub type Rounder { general: Ladder, excavation: Ladder }
 
 pub spec fn Rounder.is_for(self, settings: Settings) -> Bool {
   Settings { tolerance, excavation_tolerance, jump, .. } = settings
-  @general.limits == Limits { tolerance, other_tolerance: tolerance, jump }
-    and @excavation.limits == Limits { tolerance, other_tolerance: excavation_tolerance, jump }
+  @general == Ladder(Limits { tolerance, other_tolerance: tolerance, jump })
+    and @excavation == Ladder(Limits { tolerance, other_tolerance: excavation_tolerance, jump })
+}
+
+// What the distance in row y and column x is restored to. No strip or other cell has a part in it.
+pub spec fn rounded(settings: Settings, y: Int, x: Int, distance: u32) -> u32 {
+  opaque
+  Settings { tolerance, excavation_tolerance, jump, excavations, .. } = settings
+  other_tolerance = if is_excavated(excavations, y, x) { excavation_tolerance } else { tolerance }
+  Ladder(Limits { tolerance, other_tolerance, jump }).middle_for(distance)
 }
 
 pub fn Rounder.new(settings: Settings) -> Rounder {
@@ -52,6 +60,7 @@ pub spec fn Rounder.restored(self, level: u32, in_excavation: Bool) -> u32? {
 
 pub spec fn Rounder.is_rounded(self, distance: u32, in_excavation: Bool, level: u32) -> Bool {
   @ladder(in_excavation).limits.accept(distance, @restored(level, in_excavation))
+    and @restored(level, in_excavation) == @ladder(in_excavation).middle_for(distance)
 }
 
 pub proof fn rounding_keeps_the_rules(
@@ -68,6 +77,7 @@ pub proof fn rounding_keeps_the_rules(
 
   claim rounder.restored(level, in_excavation) is some(back)
     and is_kept(settings, y, x, distance, back)
+    and back == rounded(settings, y, x, distance)
   claim (level == 0) == (distance == no_return)
 }
 

@@ -10,7 +10,7 @@ import ./level_codes { LevelModels, LevelRow, levels_fit, read_levels, write_lev
 import ./prediction {
   Neighbors, Outline, Reach, Sample, find_reaches, no_prediction_crosses_a_jump, predict, reach_at,
 }
-import ./rounding { Rounder, rounding_keeps_the_rules }
+import ./rounding { Rounder, rounded, rounding_keeps_the_rules }
 import ./rules { are_joined, is_excavated, is_kept, is_row_kept, is_row_marked }
 import ./settings { Columns, Settings, no_return }
 
@@ -225,6 +225,7 @@ pub fn RowDecoder.decode(edit self, bytes: [u8]) -> Row fails Malformed {
         and row.bytes == bytes {
       every x in 0..distances.size {
         is_kept(history.settings, y, x, row.scanned[x], distances[x])
+          and distances[x] == rounded(history.settings, y, x, row.scanned[x])
       }
     }
   }
