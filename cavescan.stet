@@ -97,7 +97,6 @@ pub fn Encoder.add_row(edit self, distances: [u32]) -> List<u8> fails EncodeErro
   } by {
     spec rest = [bytes] + later.rows
     prove row_bytes(@rows.history) + later.rows == row_bytes(before) + rest
-    prove rest[1..] == later.rows
     written_before(old @frames, before, Later { rows: rest })
   }
 

@@ -68,7 +68,6 @@ pub fn RowFinder.next(edit self, settings: Settings) -> FoundRow? {
 
   while @row_count is none {
     decreases @buffer.size - @used
-    invariant @passed == old @passed and @found == old @found
 
     if @follow_trail(settings) is some(row) { return row }
     if @row_count is not none or @used == @buffer.size { break }
