@@ -181,6 +181,8 @@ pub fn Decoder.next_row(edit self) -> Row? fails DecodeError {
     @frames.unread().size < (old self).frames.unread().size
   }
 
+  claim if succeeds and result is some(row) { row.distances.size == row.cells.size }
+
   claim terminates
 
   if @stage is :failed(error) { fail error }
@@ -358,6 +360,9 @@ pub fn decode(bytes: [u8], max_cells: Size = system.default_decode_limit) -> Swe
   decoder.push(bytes)
   while decoder.next_row() is some(row) {
     decreases decoder.frames.unread().size
+
+    // Without this the proof needs the longer search, which `stet add` doesn't make.
+    invariant distances.size == cells.size <= max_cells
     invariant every history: History {
       if is_readable(history) and bytes.is_prefix_of(file_of(history)) {
         decoder.is_at(Progress {
