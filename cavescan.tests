@@ -285,3 +285,16 @@ test "salvage loses the rest of a strip to a bad row with a good checksum" {
   expect salvager.next() is some(:row(2, row))
     and row.distances == decode(encode(trench, scanned)).distances[8..]
 }
+
+test "a forged mark with the last row number can't make salvage overflow" {
+  settings = Settings { ..trench, excavations: [], strips: Strips { rows: 1, sweep_number: 7 } }
+  var writer = FrameWriter(2), encoder = RowEncoder(settings), salvager = Salvager(settings)
+  last = Size.largest() - 1
+  writer.put(mark_of(tag_of(settings) else panic("strips have a tag"), :strip, last, 0))
+  for _ in 0..2 { writer.put(encoder.encode(scanned[..4])) }
+
+  salvager.push(writer.take_ready())
+  expect salvager.next() == Salvaged.loss(Loss { first_row: 0, rows: last })
+  expect salvager.next() is some(:row(number, _)) and number == last
+  expect salvager.finish() is none
+}
