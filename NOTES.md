@@ -47,7 +47,7 @@
 - At the end it gives the number of rows, or none if the file's end can't be read. Then no loss is reported after the last row found.
 - Whatever bytes were changed, removed or inserted, a row comes back if its strip is intact from the strip's start through that row.
 - A strip that's repeated gives no row twice, and one that comes after a row of a later strip is skipped. Bytes after the sweep's end are ignored.
-- Anything from a sweep with another number or other settings counts as damage.
+- Anything from a sweep with another number or other settings counts as damage. So does an end that counts fewer rows than have been found.
 - A file without strips is one strip.
 - If the settings at the file's start are damaged, it fails, unless the caller supplies them. Then the bytes may begin anywhere. Supplied settings are refused if they have no strips, or an excavation past the last column.
 - Given a first row and a count, it gives only the rows and losses in that range, which may be empty or run past the last row. With strips of 64, the last 100 of the benchmark's 10,000 rows take under a tenth of the time that all do.

@@ -46,34 +46,102 @@ For a sweep that doesn't fit in memory, work a row at a time, as [demo/main.stet
 | `decoder.settings()` | Returns the settings, once `next_row` has read them |
 | `decoder.finish()` | Fails unless the file was complete. Take the rows first, since it discards any that are left |
 
-Each row has a checksum. If a card is damaged or the power fails, a `Decoder` returns the rows before that point, and then `next_row` or `finish` fails. The rows after it are lost. A small file can stand for a huge sweep, so pass `max_cells` to `decode` if you don't trust it. [FORMAT.md](FORMAT.md) describes the bytes.
+Each row has a checksum. If a card is damaged or the power fails, a `Decoder` returns the rows before that point, and then `next_row` or `finish` fails. To get the rows after it, use strips and salvage. A small file can stand for a huge sweep, so pass `max_cells` to `decode` if you don't trust it. [FORMAT.md](FORMAT.md) describes the bytes.
+
+## Saving the rest of a damaged sweep
+
+Without strips, one bad sector loses every later row. With them, it loses only the rest of each strip that it touches. Strips change no distance or jump mark, and `decode` and `Decoder` read such a file just as strictly. A `Salvager` reads what's left of it:
+
+```stet
+import dig/cavescan { Allowance, Encoder, Salvager, Settings, Strips }
+
+fn main() {
+  settings = Settings {
+    columns: 2,
+    tolerance: Allowance { fixed: 2 },
+    jump: Allowance { fixed: 50 },
+    strips: Strips { rows: 2, sweep_number: 1 },  // 64 rows suit a real sweep
+  }
+
+  var encoder = Encoder(settings), card = List<u8>()
+  for y in 0..4 {
+    bytes = encoder.add_row([1000, u32(1000 + 5 * y)])
+    if y != 1 { card.extend(bytes) }  // The card loses row 1.
+  }
+
+  card.extend(encoder.finish())
+
+  var salvager = Salvager()
+  salvager.push(card)
+  while salvager.next() is some(piece) {
+    match piece {
+      :row(number, row) => Console.print("row {number} is {row.distances}")
+      :loss(loss) => Console.print("lost {loss.rows} from row {loss.first_row}")
+    }
+  }
+
+  match salvager.finish() {
+    some(rows) => Console.print("the sweep has {rows} rows")
+    none => Console.print("the end is lost, and perhaps more rows with it")
+  }
+}
+```
+
+That prints:
+
+    row 0 is [998, 998]
+    lost 1 from row 1
+    row 2 is [998, 1008]
+    row 3 is [998, 1013]
+    the sweep has 4 rows
+
+| Call | What it does |
+|-|-|
+| `Salvager()` | Reads a file from its start. If the settings there are damaged, `next` or `finish` fails |
+| `Salvager(settings)` | Finds the sweep that has exactly these settings, wherever it is, even on a whole card of sweeps. They must have strips |
+| `Salvager(first_row: 300, rows: 80)` | Gives only the rows and losses in that range, and decodes no other strips. It can take `settings` too |
+| `salvager.push(bytes)` | Takes the bytes, in chunks of any size |
+| `salvager.next()` | Returns the next row with its number, or the next run of lost rows, or none if neither is ready |
+| `salvager.settings()` | Returns the settings, once they're known |
+| `salvager.finish()` | Returns the number of rows, or none if the file's end can't be read. Then no loss was reported after the last row found. Take the rows first, since it discards any that are left |
+
+A row comes back if its strip is intact from the strip's start through that row, whatever was changed, removed or inserted elsewhere. A file without strips is one strip. No row is given twice, and a strip that comes after a later one is skipped.
+
+**Give each sweep on a card a new `sweep_number`.** Cards are reused, and salvage treats anything with another number or other settings as damage. But sweeps that share both can't always be told apart. Salvage may then give an old sweep's strip as this one's, or stop at the old one's end.
+
+Keep a copy of the settings off the card, since they're stored only at the file's start.
 
 ## The demo and the benchmark
 
     stet build demo/main.stet -o tmp/demo && tmp/demo
     stet build bench/main.stet -o tmp/bench && tmp/bench 10000 4000
 
-Both scan a made-up cave, to 2 mm plus 0.5 mm a meter, with a trench at 0.5 mm. The demo's 1,920,000 bytes become 107,433. The benchmark's 40 million cells take 0.66 bits each. On one core of a Xeon server, they're encoded in 1.0 s and decoded in 1.3 s. The process needs about 1 MB, and no more for ten times the rows. No real scan has been tried, and rougher rock will take more bits.
+Both scan a made-up cave, to 2 mm plus 0.5 mm a meter, with a trench at 0.5 mm. The demo's 1,920,000 bytes become 107,433, or 2.9% more with strips of 64 rows. It then loses a sector, and salvages 349 of its 400 rows. The benchmark's 40 million cells take 0.66 bits each. On one core of a Xeon server, they're encoded in 1.0 s and decoded in 1.3 s. The process needs about 1 MB, and no more for ten times the rows. With 10,000 rows of 4,000 cells in strips of 64, salvage takes 1.3 s for them all and 0.02 s for the last 100. No real scan has been tried, and rougher rock will take more bits.
 
 ## What's proved
 
-For any settings and any sweep, of `decode(encode(…))` itself, through the real bytes ([proved.stet](proved.stet)):
+For any settings, with strips or without, and any sweep, of `decode(encode(…))` itself, through the real bytes ([proved.stet](proved.stet)):
 - Every sweep that fills whole rows, and whose excavations are on the grid, is accepted. It comes back with the same size and settings, however many areas it has.
 - Each distance is within the tolerance for its true range. In an excavation, it's within both tolerances.
 - A cell comes back with no return exactly if it had none.
 - If two returns are a jump apart, neither is moved into the middle half of the gap between them.
 - An edge comes back marked exactly if the true distances on its two sides are a jump apart.
+- Strips change no restored distance or jump mark.
 - A file that's cut short anywhere is refused.
 
 For working a row at a time ([cavescan.stet](cavescan.stet)):
 - If a `Decoder` is given what an `Encoder` returned, in chunks of any size, `next_row` never fails before `finish` is called. It returns the rows in order, each within the tolerances, and with its gaps and jumps as above.
 - `finish` then succeeds exactly if the whole file was pushed. After it, the decoder either carries on from the same row, or refuses to return any more.
 
+For salvage ([salvage.stet](salvage.stet)):
+- Whatever the bytes are, the rows and losses begin at the range's first row, each begins where the one before ended, and none goes past the range. No loss follows another, and one is only reported if a later row or the file's end has been found.
+- If each frame that it finds is the one that the encoder wrote for that row number, each row that it gives is exactly what ordinary reading gives for that number. Finding the right frames, and all of them, is only tested.
+
 For predictions ([coder/history.stet](coder/history.stet)):
 - Each level is written with a prediction that depends only on neighbors that the cell reaches without crossing a jump or a missing return.
 
 For any input, even a forged file:
-- `encode`, `decode`, `add_row`, `next_row` and `Decoder.finish` always end, and `decode` returns no more than `max_cells`.
+- `encode`, `decode`, `add_row`, `next_row`, `Decoder.finish`, `Salvager.next` and `Salvager.finish` always end, and `decode` returns no more than `max_cells`.
 - Once a decoder has reported damage, it returns no more rows and keeps no more bytes.
 - Nothing indexes out of range, overflows or divides by zero.
 
@@ -82,6 +150,8 @@ The proofs are about calls that return, so they don't cover running out of memor
 ## What's only tested
 
 - That damage is refused, and reported in the right place. It's proved only that the function which reads a frame never accepts one unless its checksum matches. The tests flip each bit of a file and expect the exact failure, change bytes in long frames, and move frames. The checksums have 32 bits, and don't stop a deliberate forgery.
+- That salvage finds every row whose strip is intact through it, gives each its true number, and takes none from another sweep. The tests damage random sweeps in several places, with junk and an older sweep's bytes, and read them in random chunks and ranges. This rests on the same checksums, and on a 64-bit tag for the settings.
+- That salvage's memory is the same for a million rows or 200 MB of damage, and that many strips, many areas and six kinds of junk don't make it slow. It holds a copy of the chunk that it's working on. Unless the settings are supplied, it waits for a header as a decoder does.
 - That a damaged size doesn't make the decoder hold the rest of the file. A row's size has a limit. A header's has none, so the decoder waits until what has come can't be a header, and a forged one can keep it waiting.
 - That memory doesn't grow with the rows. The encoder and the decoder run together under one fixed limit, on 100 rows and on a million.
 - That many areas don't make a sweep slow. Half a million, of each shape, are coded under a time limit.
@@ -89,4 +159,4 @@ The proofs are about calls that return, so they don't cover running out of memor
 - That the bytes are those of FORMAT.md, by comparing them with a plain encoder's. The proofs show that the decoder undoes the encoder, and would still pass if both changed.
 - That coding a restored sweep again moves no distance.
 
-Size and speed are measured, and a script checks the size of one large sweep.
+Size and speed are measured, and a script checks the size of one large sweep. The demo's test checks that strips add at most 5%, and a script that the last 100 of 10,000 rows take under a tenth of the time.
