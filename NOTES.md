@@ -1,19 +1,21 @@
 # Notes
 
 ## Open questions about the spec
-- **Should a second copy of a strip fill in for a damaged first one?** A repeated strip is to be skipped, but a row is to come back whenever its strip is intact through it. Here only the rows that were already given are skipped, so a write that was cut off and tried again loses nothing.
+- **What should a preview show for a block that holds both a ledge and the wall?** The ticket asks for a mean, but the mean of the two is a point in the air, which rule 4 forbids. Here such a block shows its nearest surface alone, since that's what stands in front. Showing the surface with the most cells would keep the rule too.
 
 ## Rules that must always hold
 1. Every distance comes back within the tolerance for its true range.
 2. Inside an excavation area, every distance comes back within the tighter of the two tolerances.
 3. A cell with no return comes back with no return, and no other cell does.
-4. No point appears in the air between a ledge and the wall behind it.
+4. No point appears in the air between a ledge and the wall behind it, in a preview either.
 5. No distance is predicted from the other side of a marked jump.
 6. Ordinary reading refuses a damaged or unfinished file, and never reads it as a different cave.
 7. Coding a sweep row by row takes no more memory for a tall sweep than for a short one.
 8. Every row that salvage gives is exactly the row of that number in the undamaged file. A lost row is never made up, or passed off as missing returns.
 9. Damage costs only rows of the strips that it touches, so long as the settings are known and the strips are in order.
 10. Strips change no restored distance or jump mark.
+11. A preview cell has no return exactly when no cell of its block has one.
+12. A preview takes no more memory for a tall sweep than for a short one.
 
 ## Other rules
 - A tolerance is a fixed amount plus parts per million of the true distance.
@@ -46,9 +48,19 @@
 - It gives each row that it can, with its number, and each run of lost rows. They come in rising order, each row once, and neighboring losses are one run. How the bytes are cut into chunks makes no difference.
 - At the end it gives the number of rows, or none if the file's end can't be read. Then no loss is reported after the last row found.
 - Whatever bytes were changed, removed or inserted, a row comes back if its strip is intact from the strip's start through that row.
+- A second copy of a strip fills in for a damaged first one.
 - A strip that's repeated gives no row twice, and one that comes after a row of a later strip is skipped. Bytes after the sweep's end are ignored.
 - Anything from a sweep with another number or other settings counts as damage. So does an end that counts fewer rows than have been found.
 - A file without strips is one strip.
 - If the settings at the file's start are damaged, it fails, unless the caller supplies them. Then the bytes may begin anywhere. Supplied settings are refused if they have no strips, or an excavation past the last column.
 - Given a first row and a count, it gives only the rows and losses in that range, which may be empty or run past the last row. With strips of 64, the last 100 of the benchmark's 10,000 rows take under a tenth of the time that all do.
 - Its memory grows with neither the rows nor the length of the damage. Its time goes with the bytes, cells and areas, however many strips there are, even on a card full of junk.
+
+### Preview
+- It has half the rows and half the columns, each rounded up, and holds only distances. A cell stands for a block of 2 rows and 2 columns, counted from row 0 and column 0. The last blocks may be smaller.
+- A cell shows the mean of the restored distances in one patch of its block, to the nearest whole number, with halves up. Cells with no return don't count.
+- The patch is the block's nearest return, and all that it reaches within the block by edges that aren't jumps. So a block with a jump shows its nearest surface. Of returns that are equally near, the first in reading order is taken.
+- The file marks no jumps across a corner. If no edge in the block joins two returns, the one in the opposite corner is in the patch too, unless their true distances could be a jump apart.
+- If the mean could be in the middle half of a jump that's marked within the block, as where a ledge tapers into the wall, the cell shows the nearest return alone.
+- A row is ready as soon as both its rows have come. A last row with no partner is ready once the file's end has been read, even if stray bytes follow it.
+- It reads files with strips or without, in chunks of any size. A damaged or unfinished file fails as in ordinary reading, after the rows that were ready. `finish` treats preview rows that weren't taken as `Decoder.finish` treats rows.
