@@ -22,6 +22,9 @@ pub spec fn Limits.allow(self, error: Int, distance: u32) -> Bool {
     and 4 * error <= @jump.at(distance)
 }
 
+// The least and the most that a restored distance can truly have been.
+pub data Bounds { least: u32 = no_return, most: u32 = no_return }
+
 // A run of steps of the same size, which is 2 * radius + 1. The top band's last step may be short.
 type Band {
   first_distance: u32,
@@ -56,6 +59,14 @@ inline fn Band.distance_of(self, level: u32) -> u32 {
 
   middle = Int(level - @first_level) * Int(@step()) + @first_distance + @radius
   u32(min(middle, Int(@last_distance)))
+}
+
+// The ends of the step that a distance is in.
+inline fn Band.bounds_of(self, distance: u32) -> Bounds {
+  require @has_distance(distance)
+
+  least = distance - (distance - @first_distance) % @step()
+  Bounds { least, most: u32(min(Int(least) + 2 * Int(@radius), Int(@last_distance))) }
 }
 
 // Whether the bands follow one another from distance 1 and level 1, each within the limits.
@@ -204,4 +215,19 @@ pub fn Ladder.restore(self, levels: [u32], edit distances: [u32]) -> Bool {
   }
 
   true
+}
+
+// Takes restored distances.
+pub fn Ladder.find_bounds(self, distances: [u32], edit bounds: [Bounds]) {
+  require bounds.size == distances.size
+
+  var band = @bands[0]
+  for x, distance in distances {
+    if distance == no_return {
+      bounds[x] = Bounds {}
+    } else {
+      if not band.has_distance(distance) { band = @band_with_distance(distance) }
+      bounds[x] = band.bounds_of(distance)
+    }
+  }
 }

@@ -59,3 +59,16 @@ test "a level above the top has no distance" {
   expect ladder.distances([top]) == [farthest - 1]
   expect ladder.distances([top + 1]) is none
 }
+
+test "a restored distance's bounds are the ends of its step" (tolerance: Allowance, any_one: u32) {
+  ladder = ladder_for(tolerance)
+  distance = each(any_one, no_return, farthest)
+  restored = ladder.rounded(distance) else panic("a level is off the ladder")
+  var bounds = [Bounds {}]
+  ladder.find_bounds([restored], edit bounds)
+  Bounds { least, most } = bounds[0]
+  expect least <= distance <= most
+  expect ladder.rounded(least) == restored and ladder.rounded(most) == restored
+  expect least == 0 or ladder.rounded(least - 1) != restored
+  expect most == farthest or ladder.rounded(most + 1) != restored
+}

@@ -1,6 +1,6 @@
 // Rounds whole rows, on a finer ladder inside the excavations.
 
-import ./ladder { Ladder, Limits }
+import ./ladder { Bounds, Ladder, Limits }
 import ./rules { is_excavated, is_kept }
 import ./settings { Settings, no_return }
 
@@ -112,4 +112,19 @@ pub simd fn Rounder.restore(self, levels: [u32], excavated: [Bool]) -> List<u32>
   }
 
   distances
+}
+
+// Takes restored distances.
+pub fn Rounder.bounds(self, distances: [u32], excavated: [Bool]) -> List<Bounds> {
+  require excavated.size == distances.size
+  claim result.size == distances.size
+
+  var bounds = List.filled(distances.size, Bounds {}), start: Size = 0
+  while start < distances.size {
+    end = run_end(excavated, start)
+    @ladder(excavated[start]).find_bounds(distances[start..end], edit bounds[start..end])
+    start = end
+  }
+
+  bounds
 }

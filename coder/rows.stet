@@ -6,6 +6,7 @@ import ./cell_codes { CellModels, coded_cells, read_cells, write_cells }
 import ./entropy { Malformed, Reader, Writer, empty_stream, past, stream_of }
 import ./excavations { Excavations }
 import ./jumps { Cell, mark_jumps }
+import ./ladder { Bounds }
 import ./level_codes { LevelModels, LevelRow, levels_fit, read_levels, write_levels }
 import ./prediction {
   Neighbors, Outline, Reach, Sample, find_reaches, no_prediction_crosses_a_jump, predict, reach_at,
@@ -231,6 +232,16 @@ pub fn RowDecoder.decode(edit self, bytes: [u8]) -> Row fails Malformed {
   }
 
   Row { distances, cells: context.outline.cells }
+}
+
+// Takes the distances that `decode` has just returned, and says what each can truly have been.
+pub fn RowDecoder.bounds(self, distances: [u32]) -> List<Bounds> {
+  require @next_number() > 0, distances.size == @settings().columns
+  claim result.size == distances.size
+
+  var excavated = List.filled(distances.size, false)
+  @context.excavations.mark(@next_number() - 1, edit excavated)
+  @context.rounder.bounds(distances, excavated)
 }
 
 // Moves on to the next row, and returns its levels.

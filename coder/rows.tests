@@ -63,3 +63,15 @@ test "a row with bytes to spare, or too few, is refused" {
   bytes = encoder.encode([900, 5, 70_000, 910])
   expect decoder.decode(each(concat([[0, 0], bytes]), copy bytes[2..], [])) fails Malformed {}
 }
+
+test "a decoder knows what each distance can have been, in an excavation and outside it" {
+  var encoder = RowEncoder(trench), decoder = RowDecoder(trench)
+  bounds = List.filled_by(3, _ => {
+    row = decoder.decode(encoder.encode([900, 0, 906, 911]))
+    decoder.bounds(row.distances).map(found => (found.least, found.most))
+  })
+
+  expect bounds[0] == [(896, 900), (0, 0), (906, 910), (911, 915)]
+  expect bounds[1] == [(896, 900), (0, 0), (906, 906), (911, 911)]
+  expect bounds[2] == bounds[0]
+}
