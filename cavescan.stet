@@ -2,16 +2,18 @@
 //
 // A sweep is a grid of whole-number distances, in any unit, with `no_return` where no light came
 // back. `Encoder` and `Decoder` work a row at a time. `encode` and `decode` take a whole sweep.
-// `Salvager`, in salvage.stet, reads what's left of a damaged one.
+// `Salvager`, in salvage.stet, reads what's left of a damaged one, and `Previewer`, in
+// preview.stet, reads one at half its size.
 
 pub module
 
 // The decoder reads outside bytes, so every index, shift and sum has to be proved safe.
 must only panic explicitly
 
-part salvage, proofs/salvages, proofs/sweeps
+part preview, salvage, proofs/salvages, proofs/sweeps
 
 import system
+import ./coder/blocks { Point, halve }
 import ./coder/finder { FoundRow, RowFinder }
 import ./coder/frames { FrameReader, FrameWriter, Remainder, checksum_after, file_bytes }
 import ./coder/header { can_start_header, header_bytes, header_of, read_header, version_of }

@@ -1,6 +1,8 @@
-// Writes sweeps to a card, and salvages them from it.
+// Writes sweeps to a card, and salvages or previews them from it.
 
-import cavescan { Encoder, Loss, Row, Salvaged, Salvager, Settings, decode, encode }
+import cavescan {
+  DecodeError, Encoder, Loss, Previewer, Row, Salvaged, Salvager, Settings, decode, encode,
+}
 
 // Returns each row's bytes, and then the last bytes.
 pub fn parts_of(settings: Settings, distances: [u32]) -> List<List<u8>> {
@@ -31,3 +33,21 @@ pub fn salvage(take salvager: Salvager, card: [u8], chunk_size: Size) -> Report 
 }
 
 pub fn lost(first_row: Size, rows: Size) -> List<Salvaged> { [:loss(Loss { first_row, rows })] }
+
+pub data Preview { rows: List<List<u32>>, error: DecodeError? }
+
+pub fn preview(card: [u8], chunk_size: Size) -> Preview {
+  var previewer = Previewer(), rows = List<List<u32>>()
+  {
+    for chunk in card.chunks(chunk_size) {
+      previewer.push(chunk)
+      while previewer.next_row() is some(row) { rows.push(row) }
+    }
+
+    previewer.finish()
+  } catch error {
+    return Preview { rows, error }
+  }
+
+  Preview { rows, error: none }
+}
