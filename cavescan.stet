@@ -10,17 +10,18 @@ pub module
 // The decoder reads outside bytes, so every index, shift and sum has to be proved safe.
 must only panic explicitly
 
-part preview, salvage, proofs/salvages, proofs/sweeps
+part preview, salvage, proofs/previews, proofs/salvages, proofs/sweeps
 
 import system
-import ./coder/blocks { Point, halve }
+import ./coder/blocks { Point, TrueRows, distances_of, halve, stand_for }
 import ./coder/finder { FoundRow, RowFinder }
 import ./coder/frames { FrameReader, FrameWriter, Remainder, checksum_after, file_bytes }
 import ./coder/header { can_start_header, header_bytes, header_of, read_header, version_of }
 import ./coder/jumps
 import ./coder/marks { end_bytes, end_of, mark_bytes, mark_of, tag_for, tag_of }
+import ./coder/rounding { rounded }
 import ./coder/rows { History, RowDecoder, RowEncoder, max_row_size }
-import ./coder/rules { one_more_row, row_of }
+import ./coder/rules { block_of, is_shown, one_more_row, row_of }
 import ./coder/settings
 
 pub type Allowance = settings.Allowance
@@ -183,7 +184,12 @@ pub fn Decoder.next_row(edit self) -> Row? fails DecodeError {
     @frames.unread().size < (old self).frames.unread().size
   }
 
-  claim if succeeds and result is some(row) { row.distances.size == row.cells.size }
+  claim @frames.unread().size <= (old self).frames.unread().size
+  claim if succeeds and result is some(row) {
+    @rows is some(decoder)
+      and decoder.next_number() > 0
+      and row.distances.size == row.cells.size == decoder.settings().columns
+  }
 
   claim terminates
 
@@ -226,6 +232,11 @@ pub fn Decoder.finish(edit self) fails DecodeError {
   }
 
   @has_discarded_rows = has_discarded_rows
+  @check_end()
+}
+
+// Takes a decoder that has read all that it can, and fails unless that was the whole file.
+fn Decoder.check_end(edit self) fails DecodeError {
   if @stage is :ended { return }
   if not @frames.has_flipped_size() { fail :truncated }
   @stage = :failed(:damaged(@frames.offset))

@@ -3,8 +3,14 @@
 // The mean of a ledge and the wall behind it would be a point in the air. So only one patch of rock
 // is averaged, and that's the nearest.
 
+part block_proofs
+
 import ./jumps { Cell }
 import ./ladder { Bounds }
+import ./rules {
+  are_a_jump_apart, block_of, are_joined, is_clear_of_gaps, is_in_gap, is_marked, is_mean,
+  is_on_a_surface, is_one_patch, is_shown, is_within,
+}
 import ./settings { Allowance, no_return }
 
 // A restored cell. The default has no return, and stands for one that's off the grid too.
@@ -20,10 +26,29 @@ const edges: [(Place, Place); 4] = [(0, 1), (2, 3), (0, 2), (1, 3)]
 
 // Returns a preview's row. `lower` is empty for a last row that has no partner.
 pub fn halve(upper: [Point], lower: [Point], jump: Allowance) -> List<u32> {
+  claim result.size == (upper.size + 1) / 2
+  claim every rows: TrueRows {
+    if rows.are_restored_as(upper, lower, jump) {
+      every x in 0..result.size {
+        restored = block_of(distances_of(upper), distances_of(lower), x)
+        is_shown(result[x], block_of(rows.upper, rows.lower, x), restored, jump)
+      }
+    }
+  }
+
   List.filled_by(upper.size.ceil_div(2), x => block_at(upper, lower, x).shown(jump))
 }
 
 fn block_at(upper: [Point], lower: [Point], x: Size) -> Block {
+  claim result.distances() == block_of(distances_of(upper), distances_of(lower), x)
+  claim every rows: TrueRows {
+    every jump: Allowance {
+      if rows.are_restored_as(upper, lower, jump) {
+        result.stands_for(block_of(rows.upper, rows.lower, x), jump)
+      }
+    }
+  }
+
   Block {
     points: [
       upper.get(2 * x) else Point {},
@@ -35,16 +60,48 @@ fn block_at(upper: [Point], lower: [Point], x: Size) -> Block {
 }
 
 fn Block.shown(self, jump: Allowance) -> u32 {
+  claim every scanned: [u32; 4] {
+    if @stands_for(scanned, jump) { is_shown(result, scanned, @distances(), jump) }
+  }
+
   nearest = @find_nearest() else return no_return
-  mean = @mean_of(@patch_from(nearest, jump))
+  patch = @patch_from(nearest, jump)
+  mean = @mean_of(patch)
 
   // Where a ledge tapers into the wall, even one patch can reach into the middle of the gap.
-  if edges.any(((a, b)) => @could_be_in_gap(mean, a, b)) { @points[nearest].distance } else { mean }
+  is_in_doubt = edges.any(((a, b)) => @could_be_in_gap(mean, a, b))
+  prove every scanned: [u32; 4] {
+    if @stands_for(scanned, jump) {
+      is_shown(
+        if is_in_doubt { @points[nearest].distance } else { mean },
+        scanned,
+        @distances(),
+        jump,
+      )
+    }
+  } by {
+    if @stands_for(scanned, jump) {
+      if is_in_doubt {
+        nearest_keeps_the_rules(self, scanned, jump, nearest)
+      } else {
+        mean_keeps_the_rules(self, scanned, jump, nearest, mean)
+      }
+    }
+  }
+
+  if is_in_doubt { @points[nearest].distance } else { mean }
 }
 
 fn Block.has_return(self, place: Place) -> Bool { @points[place].distance != no_return }
 
 fn Block.find_nearest(self) -> Place? {
+  claim if result is some(found) { @has_return(found) }
+  claim every place in 0..4 {
+    if @has_return(place) {
+      result is some(found) and @points[found].distance <= @points[place].distance
+    }
+  }
+
   var nearest: Place? = none
   for place, point in @points {
     if nearest is some(best) and @points[best].distance <= point.distance { continue }
@@ -93,7 +150,8 @@ fn Block.patch_from(self, start: Place, jump: Allowance) -> [Bool; 4] {
 
 // Rounds halves up.
 fn Block.mean_of(self, patch: [Bool; 4]) -> u32 {
-  require patch.has(true)
+  proved require patch.has(true)
+  claim @is_mean_of(patch, result)
 
   var sum = 0, count = 0
   for place, point in @points {

@@ -25,6 +25,8 @@ pub spec fn Limits.allow(self, error: Int, distance: u32) -> Bool {
 // The least and the most that a restored distance can truly have been.
 pub data Bounds { least: u32 = no_return, most: u32 = no_return }
 
+pub spec fn Bounds.has(self, distance: u32) -> Bool { @least <= distance <= @most }
+
 // A run of steps of the same size, which is 2 * radius + 1. The top band's last step may be short.
 type Band {
   first_distance: u32,
@@ -217,12 +219,26 @@ pub fn Ladder.restore(self, levels: [u32], edit distances: [u32]) -> Bool {
   true
 }
 
+// The bounds of a restored distance.
+pub spec fn Ladder.bounds_for(self, distance: u32) -> Bounds {
+  if distance == no_return { Bounds {} } else { @band_with_distance(distance).bounds_of(distance) }
+}
+
+pub proof fn bounds_hold_the_true_distance(ladder: Ladder, distance: u32) {
+  claim ladder.bounds_for(ladder.middle_for(distance)).has(distance) by {
+    unfold ladder.middle_for(distance) 1
+  }
+}
+
 // Takes restored distances.
 pub fn Ladder.find_bounds(self, distances: [u32], edit bounds: [Bounds]) {
   require bounds.size == distances.size
+  claim every x in 0..bounds.size { bounds[x] == @bounds_for(distances[x]) }
 
   var band = @bands[0]
   for x, distance in distances {
+    invariant @bands.has(band)
+
     if distance == no_return {
       bounds[x] = Bounds {}
     } else {

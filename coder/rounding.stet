@@ -1,6 +1,6 @@
 // Rounds whole rows, on a finer ladder inside the excavations.
 
-import ./ladder { Bounds, Ladder, Limits }
+import ./ladder { Bounds, Ladder, Limits, bounds_hold_the_true_distance }
 import ./rules { is_excavated, is_kept }
 import ./settings { Settings, no_return }
 
@@ -114,10 +114,31 @@ pub simd fn Rounder.restore(self, levels: [u32], excavated: [Bool]) -> List<u32>
   distances
 }
 
+pub spec fn Rounder.bounds_for(self, distance: u32, in_excavation: Bool) -> Bounds {
+  @ladder(in_excavation).bounds_for(distance)
+}
+
+pub proof fn bounds_undo_rounding(
+  rounder: Rounder,
+  settings: Settings,
+  y: Int,
+  x: Int,
+  distance: u32,
+) {
+  spec in_excavation = is_excavated(settings.excavations, y, x)
+
+  require rounder.is_for(settings)
+
+  claim rounder.bounds_for(rounded(settings, y, x, distance), in_excavation).has(distance)
+
+  bounds_hold_the_true_distance(rounder.ladder(in_excavation), distance)
+}
+
 // Takes restored distances.
 pub fn Rounder.bounds(self, distances: [u32], excavated: [Bool]) -> List<Bounds> {
   require excavated.size == distances.size
   claim result.size == distances.size
+  claim every x in 0..result.size { result[x] == @bounds_for(distances[x], excavated[x]) }
 
   var bounds = List.filled(distances.size, Bounds {}), start: Size = 0
   while start < distances.size {

@@ -11,7 +11,7 @@ import ./level_codes { LevelModels, LevelRow, levels_fit, read_levels, write_lev
 import ./prediction {
   Neighbors, Outline, Reach, Sample, find_reaches, no_prediction_crosses_a_jump, predict, reach_at,
 }
-import ./rounding { Rounder, rounded, rounding_keeps_the_rules }
+import ./rounding { Rounder, bounds_undo_rounding, rounded, rounding_keeps_the_rules }
 import ./rules { are_joined, is_excavated, is_kept, is_row_kept, is_row_marked }
 import ./settings { Columns, Settings, no_return }
 
@@ -238,10 +238,28 @@ pub fn RowDecoder.decode(edit self, bytes: [u8]) -> Row fails Malformed {
 pub fn RowDecoder.bounds(self, distances: [u32]) -> List<Bounds> {
   require @next_number() > 0, distances.size == @settings().columns
   claim result.size == distances.size
+  claim every x in 0..result.size {
+    every scanned: u32 {
+      if rounded(@settings(), @next_number() - 1, x, scanned) == distances[x] {
+        result[x].has(scanned)
+      }
+    }
+  }
 
   var excavated = List.filled(distances.size, false)
   @context.excavations.mark(@next_number() - 1, edit excavated)
-  @context.rounder.bounds(distances, excavated)
+  bounds = @context.rounder.bounds(distances, excavated)
+  prove every x in 0..bounds.size {
+    every scanned: u32 {
+      if rounded(@settings(), @next_number() - 1, x, scanned) == distances[x] {
+        bounds[x].has(scanned)
+      }
+    }
+  } by {
+    bounds_undo_rounding(@context.rounder, @settings(), @next_number() - 1, x, scanned)
+  }
+
+  bounds
 }
 
 // Moves on to the next row, and returns its levels.

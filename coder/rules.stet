@@ -1,4 +1,5 @@
-// Rules 1 to 5 of NOTES.md, as the claims state them. Nothing here calls the code that it judges.
+// Rules 1 to 5 and 11 of NOTES.md, as the claims state them. Nothing here calls the code that it
+// judges.
 
 import ./jumps { Cell }
 import ./settings { Allowance, Area, Settings }
@@ -48,6 +49,74 @@ pub spec fn is_row_marked(above: [u32], row: [u32], jump: Allowance, cells: [Cel
 pub spec fn is_row_kept(settings: Settings, y: Int, scanned: [u32], restored: [u32]) -> Bool {
   restored.size == scanned.size
     and every x in 0..scanned.size { is_kept(settings, y, x, scanned[x], restored[x]) }
+}
+
+// The distances of a preview's block x, in reading order. Off the grid, they're 0.
+pub spec fn block_of(upper: [u32], lower: [u32], x: Int) -> [u32; 4] {
+  [
+    upper.get(2 * x) else 0,
+    upper.get(2 * x + 1) else 0,
+    lower.get(2 * x) else 0,
+    lower.get(2 * x + 1) else 0,
+  ]
+}
+
+// Whether a distance is in the middle half of a jump between two true distances.
+pub spec fn is_in_gap(shown: Int, a: Int, b: Int, jump: Allowance) -> Bool {
+  gap = (a - b).abs()
+  are_a_jump_apart(a, b, jump) and 4 * (shown - min(a, b)) >= gap and 4 * (max(a, b) - shown) >= gap
+}
+
+// Whether what's shown for a block is a return, or is between two that aren't a jump apart.
+pub spec fn is_on_a_surface(
+  shown: Int,
+  scanned: [u32; 4],
+  restored: [u32; 4],
+  jump: Allowance,
+) -> Bool {
+  any i in 0..4 {
+    any j in 0..4 {
+      are_joined(scanned[i], scanned[j], jump) and restored[i] <= shown <= restored[j]
+    }
+  }
+}
+
+// Whether it's in the middle of no jump, either at an edge or between two corners that are alone.
+pub spec fn is_clear_of_gaps(shown: Int, scanned: [u32; 4], jump: Allowance) -> Bool {
+  [a, b, c, d] = scanned
+  not is_in_gap(shown, a, b, jump)
+    and not is_in_gap(shown, c, d, jump)
+    and not is_in_gap(shown, a, c, jump)
+    and not is_in_gap(shown, b, d, jump)
+    and not (b == 0 and c == 0 and is_in_gap(shown, a, d, jump))
+    and not (a == 0 and d == 0 and is_in_gap(shown, b, c, jump))
+}
+
+// Whether a block has no jump at an edge, and its returns aren't just two opposite corners.
+pub spec fn is_one_patch(scanned: [u32; 4], jump: Allowance) -> Bool {
+  [a, b, c, d] = scanned
+  not are_a_jump_apart(a, b, jump)
+    and not are_a_jump_apart(c, d, jump)
+    and not are_a_jump_apart(a, c, jump)
+    and not are_a_jump_apart(b, d, jump)
+    and not (a != 0 and d != 0 and b == 0 and c == 0)
+    and not (b != 0 and c != 0 and a == 0 and d == 0)
+}
+
+// Whether it's the whole number that's nearest to the returns' mean, with halves up.
+pub spec fn is_mean(shown: Int, restored: [u32; 4]) -> Bool {
+  [a, b, c, d] = restored
+  count = Int(a != 0) + Int(b != 0) + Int(c != 0) + Int(d != 0)
+  (2 * shown - 1) * count <= 2 * (a + b + c + d) < (2 * shown + 1) * count
+}
+
+// Whether a preview's cell keeps the rules for its block.
+pub spec fn is_shown(shown: Int, scanned: [u32; 4], restored: [u32; 4], jump: Allowance) -> Bool {
+  if scanned == [0, 0, 0, 0] { return shown == 0 }
+  shown != 0
+    and is_on_a_surface(shown, scanned, restored, jump)
+    and is_clear_of_gaps(shown, scanned, jump)
+    and (not is_one_patch(scanned, jump) or is_mean(shown, restored))
 }
 
 // Row y of a list that holds the rows one after another.
