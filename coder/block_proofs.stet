@@ -84,11 +84,6 @@ proof fn no_jump_inside(least: u32, most: u32, a: u32, b: u32, jump: Allowance) 
 }
 
 // Rounding moves a ledge by at most a quarter of a jump, so nothing in front of it is in the gap.
-proof fn ledge_is_clear(shown: Int, ledge: Point, scanned: u32, wall: u32, jump: Allowance) {
-  require ledge.stands_for(scanned, jump), scanned == 0 or shown <= ledge.distance, scanned <= wall
-  claim not is_in_gap(shown, scanned, wall, jump) and not is_in_gap(shown, wall, scanned, jump)
-}
-
 proof fn nearest_is_clear(
   block: Block,
   scanned: [u32; 4],
@@ -102,9 +97,6 @@ proof fn nearest_is_clear(
   require block.stands_for(scanned, jump), block.is_nearest(nearest)
 
   claim not is_in_gap(shown, scanned[a], scanned[b], jump)
-
-  (ledge, wall) = if scanned[a] <= scanned[b] { (a, b) } else { (b, a) }
-  ledge_is_clear(shown, block.points[ledge], scanned[ledge], scanned[wall], jump)
 }
 
 proof fn nearest_keeps_the_rules(block: Block, scanned: [u32; 4], jump: Allowance, nearest: Place) {
@@ -121,8 +113,6 @@ proof fn nearest_keeps_the_rules(block: Block, scanned: [u32; 4], jump: Allowanc
   } by {
     nearest_is_clear(block, scanned, jump, nearest, a, b)
   }
-
-  prove are_joined(scanned[nearest], scanned[nearest], jump) and block.distances()[nearest] == shown
 }
 
 // A patch has returns on both sides of its mean, and a path between them has to cross it.
@@ -132,8 +122,6 @@ proof fn mean_is_between_links(block: Block, jump: Allowance, start: Place, mean
     any b in 0..4 {
       block.links(a, b, jump) and block.distances()[a] <= mean <= block.distances()[b]
     }
-  } by {
-    cases start
   }
 }
 
@@ -167,6 +155,6 @@ proof fn mean_keeps_the_rules(
     nearest_is_clear(block, scanned, jump, nearest, a, b)
   }
 
-  prove is_clear_of_gaps(mean, scanned, jump) by { cases nearest }
-  prove if is_one_patch(scanned, jump) { is_mean(mean, block.distances()) } by { cases nearest }
+  prove is_clear_of_gaps(mean, scanned, jump)
+  prove if is_one_patch(scanned, jump) { is_mean(mean, block.distances()) }
 }

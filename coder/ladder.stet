@@ -225,9 +225,7 @@ pub spec fn Ladder.bounds_for(self, distance: u32) -> Bounds {
 }
 
 pub proof fn bounds_hold_the_true_distance(ladder: Ladder, distance: u32) {
-  claim ladder.bounds_for(ladder.middle_for(distance)).has(distance) by {
-    unfold ladder.middle_for(distance) 1
-  }
+  claim ladder.bounds_for(ladder.middle_for(distance)).has(distance)
 }
 
 // Takes restored distances.
