@@ -111,12 +111,30 @@ A row comes back if its strip is intact from the strip's start through that row,
 
 Keep a copy of the settings off the card, since they're stored only at the file's start.
 
+## Previewing a sweep at half size
+
+A `Previewer` is used like a `Decoder`, with `push`, `next_row`, `settings` and `finish`, and fails as one does. It gives half the rows and half the columns, each rounded up, and its rows hold only distances.
+
+```stet
+import dig/cavescan { Allowance, Previewer, Settings }
+
+fn main() {
+  settings = Settings { columns: 4, tolerance: Allowance {}, jump: Allowance { fixed: 50 } }
+  var previewer = Previewer()
+  previewer.push(cavescan.encode(settings, [1000, 1002, 1010, 5000, 1004, 1006, 1012, 5002]))
+  while previewer.next_row() is some(row) { Console.print("{row}") }
+  previewer.finish()
+}
+```
+
+That prints `[1003, 1011]`. Each cell is the mean of the returns in a block of 2 rows and 2 columns. But the mean of a ledge and the wall would be a point in the air, so a block with a jump, like the second here, shows only its nearest surface. [NOTES.md](NOTES.md) has the details. If the sweep has an odd number of rows, the last comes once the file's end has been pushed, so take it before `finish`.
+
 ## The demo and the benchmark
 
     stet build demo/main.stet -o tmp/demo && tmp/demo
     stet build bench/main.stet -o tmp/bench && tmp/bench 10000 4000
 
-Both scan a made-up cave, to 2 mm plus 0.5 mm a meter, with a trench at 0.5 mm. The demo's 1,920,000 bytes become 107,433, or 2.9% more with strips of 64 rows. It then loses a sector, and salvages 349 of its 400 rows. The benchmark's 40 million cells take 0.66 bits each. On one core of a Xeon server, they're encoded in 1.0 s and decoded in 1.3 s. The process needs about 1 MB, and no more for ten times the rows. With 10,000 rows of 4,000 cells in strips of 64, salvage takes 1.3 s for them all and 0.02 s for the last 100. No real scan has been tried, and rougher rock will take more bits.
+Both scan a made-up cave, to 2 mm plus 0.5 mm a meter, with a trench at 0.5 mm. The demo's 1,920,000 bytes become 107,433, or 2.9% more with strips of 64 rows. It then loses a sector, and salvages 349 of its 400 rows. The benchmark's 40 million cells take 0.66 bits each. On one core of a Xeon server, they're encoded in 1.0 s and decoded in 1.3 s. The process needs about 1 MB, and no more for ten times the rows. With 10,000 rows of 4,000 cells in strips of 64, salvage takes 1.3 s for them all and 0.02 s for the last 100. A preview takes about half as long again as decoding. No real scan has been tried, and rougher rock will take more bits.
 
 ## What's proved
 
@@ -137,21 +155,29 @@ For salvage ([salvage.stet](salvage.stet)):
 - Whatever the bytes are, the rows and losses begin at the range's first row, each begins where the one before ended, and none goes past the range. No loss follows another, and one is only reported if a later row or the file's end has been found.
 - If each frame that it finds is the one that the encoder wrote for that row number, each row that it gives is exactly what ordinary reading gives for that number. Finding the right frames, and all of them, is only tested.
 
+For a preview ([preview.stet](preview.stet)), if it's given what an `Encoder` returned, in chunks of any size:
+- `next_row` never fails before `finish` is called. It returns a row of half the width for each two rows, in order, and all of them once the whole file has been pushed. `finish` succeeds exactly if it has been.
+- A cell has no return exactly if no cell of its block has one.
+- A block shows the mean of its restored returns, with halves up, unless it has a jump at an edge or its returns are just two opposite corners.
+- Any block with a return shows one of its restored distances, or a distance between two whose true ones aren't a jump apart. That's never in the middle half of a jump at an edge inside the block, or of one between two corners that are its only returns.
+
 For predictions ([coder/history.stet](coder/history.stet)):
 - Each level is written with a prediction that depends only on neighbors that the cell reaches without crossing a jump or a missing return.
 
 For any input, even a forged file:
-- `encode`, `decode`, `add_row`, `next_row`, `Decoder.finish`, `Salvager.next` and `Salvager.finish` always end, and `decode` returns no more than `max_cells`.
+- `encode`, `decode`, `add_row`, `next_row`, `Decoder.finish`, `Salvager.next`, `Salvager.finish`, `Previewer.next_row` and `Previewer.finish` always end, and `decode` returns no more than `max_cells`.
 - Once a decoder has reported damage, it returns no more rows and keeps no more bytes.
 - Nothing indexes out of range, overflows or divides by zero.
 
-The proofs are about calls that return, so they don't cover running out of memory. Three things are checked at run time, and would panic: that a sweep has at most 2^56 rows, that a file is under 2^63 bytes, and that a finished sweep had a header. Stet's own claims about varints and CRCs are assumed.
+The proofs are about calls that return, so they don't cover running out of memory. Three things are checked at run time, and would panic: that a sweep has at most 2^56 rows, that a file is under 2^63 bytes, and that a sweep with a row or an end had a header. Stet's own claims about varints and CRCs are assumed.
 
 ## What's only tested
 
 - That damage is refused, and reported in the right place. It's proved only that the function which reads a frame never accepts one unless its checksum matches. The tests flip each bit of a file and expect the exact failure, change bytes in long frames, and move frames. The checksums have 32 bits, and don't stop a deliberate forgery.
 - That salvage finds every row whose strip is intact through it, gives each its true number, and takes none from another sweep. The tests damage random sweeps in several places, with junk and an older sweep's bytes, and read them in random chunks and ranges. This rests on the same checksums, and on a 64-bit tag for the settings.
 - That salvage's memory is the same for a million rows or 200 MB of damage, and that many strips, many areas and six kinds of junk don't make it slow. It holds a copy of the chunk that it's working on. Unless the settings are supplied, it waits for a header as a decoder does.
+- That a preview shows the mean of the nearest surface in a block with a jump, and averages two corners that can't be a jump apart. The tests compare it with a plain version, on random sweeps that are stored exactly and on every block that can be made from nine chosen distances.
+- That a preview's rows are ready as early as they can be, that a bad file fails as in ordinary reading after those rows, and that its memory is the same for a million rows.
 - That a damaged size doesn't make the decoder hold the rest of the file. A row's size has a limit. A header's has none, so the decoder waits until what has come can't be a header, and a forged one can keep it waiting.
 - That memory doesn't grow with the rows. The encoder and the decoder run together under one fixed limit, on 100 rows and on a million.
 - That many areas don't make a sweep slow. Half a million, of each shape, are coded under a time limit.
