@@ -138,12 +138,12 @@ Both scan a made-up cave, to 2 mm plus 0.5 mm a meter, with a trench at 0.5 mm. 
 
 ## What's proved
 
-For any settings, with strips or without, and any sweep, of `decode(encode(…))` itself, through the real bytes ([proved.stet](proved.stet)):
+For any sweep that's given to `encode` and read back by `decode`, with any settings ([proved.stet](proved.stet)):
 - Every sweep that fills whole rows, and whose excavations are on the grid, is accepted. It comes back with the same size and settings, however many areas it has.
 - Each distance is within the tolerance for its true range. In an excavation, it's within both tolerances.
 - A cell comes back with no return exactly if it had none.
 - If two returns are a jump apart, neither is moved into the middle half of the gap between them.
-- An edge comes back marked exactly if the true distances on its two sides are a jump apart.
+- A jump is marked between two neighboring cells exactly if their true distances are a jump apart.
 - Strips change no restored distance or jump mark.
 - A file that's cut short anywhere is refused.
 
@@ -152,21 +152,24 @@ For working a row at a time ([cavescan.stet](cavescan.stet)):
 - `finish` then succeeds exactly if the whole file was pushed. After it, the decoder either carries on from the same row, or refuses to return any more.
 
 For salvage ([salvage.stet](salvage.stet)):
-- Whatever the bytes are, the rows and losses begin at the range's first row, each begins where the one before ended, and none goes past the range. No loss follows another, and one is only reported if a later row or the file's end has been found.
-- If each frame that it finds is the one that the encoder wrote for that row number, each row that it gives is exactly what ordinary reading gives for that number. Finding the right frames, and all of them, is only tested.
+- Whatever the bytes are, rows and losses come in order from the first row that was asked for. They skip no row number, repeat none, and stay in the range.
+- Two losses never come one after the other, and a loss is only reported once a later row or the file's end has been found.
+- Each row that it gives is exactly what ordinary reading gives for that number, so long as it has the sweep's own settings and has picked out the right bytes for each row. That it gets those right, and gives every row that could be saved, is only tested.
 
 For a preview ([preview.stet](preview.stet)), if it's given what an `Encoder` returned, in chunks of any size:
 - `next_row` never fails before `finish` is called. It returns a row of half the width for each two rows, in order, and all of them once the whole file has been pushed. `finish` succeeds exactly if it has been.
 - A cell has no return exactly if no cell of its block has one.
-- A block shows the mean of its restored returns, with halves up, unless it has a jump at an edge or its returns are just two opposite corners.
-- Any block with a return shows one of its restored distances, or a distance between two whose true ones aren't a jump apart. That's never in the middle half of a jump at an edge inside the block, or of one between two corners that are its only returns.
+- A block with no jump marked inside it shows the mean of its restored returns, with halves up, unless its only returns are two opposite corners.
+- No block shows a point in the air. It shows one of its restored returns, or a distance between two of them that weren't a jump apart when scanned.
+- What a block shows is never in the middle half of a jump that's marked inside it. Nor is it in the middle half of a jump between two opposite corners, if they're its only returns.
 
 For predictions ([coder/history.stet](coder/history.stet)):
-- Each level is written with a prediction that depends only on neighbors that the cell reaches without crossing a jump or a missing return.
+- Each distance is predicted only from neighbors that its cell reaches without crossing a jump or a missing return.
 
 For any input, even a forged file:
 - `encode`, `decode`, `add_row`, `next_row`, `Decoder.finish`, `Salvager.next`, `Salvager.finish`, `Previewer.next_row` and `Previewer.finish` always end, and `decode` returns no more than `max_cells`.
-- Once a decoder has reported damage, it returns no more rows and keeps no more bytes.
+- Once `Decoder.next_row` has failed, it fails on every later call. That it does so after `finish` has reported damage is only tested.
+- A decoder that has stopped for damage keeps none of the bytes that are pushed later.
 - Nothing indexes out of range, overflows or divides by zero.
 
 The proofs are about calls that return, so they don't cover running out of memory. Three things are checked at run time, and would panic: that a sweep has at most 2^56 rows, that a file is under 2^63 bytes, and that a sweep with a row or an end had a header. Stet's own claims about varints and CRCs are assumed.
@@ -174,7 +177,7 @@ The proofs are about calls that return, so they don't cover running out of memor
 ## What's only tested
 
 - That damage is refused, and reported in the right place. It's proved only that the function which reads a frame never accepts one unless its checksum matches. The tests flip each bit of a file and expect the exact failure, change bytes in long frames, and move frames. The checksums have 32 bits, and don't stop a deliberate forgery.
-- That salvage finds every row whose strip is intact through it, gives each its true number, and takes none from another sweep. The tests damage random sweeps in several places, with junk and an older sweep's bytes, and read them in random chunks and ranges. This rests on the same checksums, and on a 64-bit tag for the settings.
+- That salvage reads the settings correctly, gives every row whose strip is intact through it, and takes none from a sweep with another number or other settings. Also that the row numbers, and the count from `finish`, are the true ones. The tests damage random sweeps in several places, with junk and an older sweep's bytes, and read them in random chunks and ranges. This rests on the same checksums, and on a 64-bit tag for the settings.
 - That salvage's memory is the same for a million rows or 200 MB of damage, and that many strips, many areas and six kinds of junk don't make it slow. It holds a copy of the chunk that it's working on. Unless the settings are supplied, it waits for a header as a decoder does.
 - That a preview shows the mean of the nearest surface in a block with a jump, and averages two corners that can't be a jump apart. The tests compare it with a plain version, on random sweeps that are stored exactly and on every block that can be made from nine chosen distances.
 - That a preview's rows are ready as early as they can be, that a bad file fails as in ordinary reading after those rows, and that its memory is the same for a million rows.
