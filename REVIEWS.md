@@ -25,3 +25,22 @@ README.md or NOTES.md allows each of these, but each could hurt a user. The tole
 
 ### Also noticed
 If several bits of a header's size are wrong, the size of the chunks can decide whether the file is called damaged or cut short. It's refused either way.
+
+## 2027-01-08, second review, at 6f28998
+
+**No bug found.**
+
+### What was tried
+This looks where the first review didn't. It too used a program that added the package with `stet add`.
+- A decoder written in Python from FORMAT.md, on 6,000 random sweeps. It read every file to the same distances and jumps as the package. The sweeps had up to 3,100 columns, allowances up to 2^32 - 1 and a million ppm, strips of up to 2^63 - 1 rows, and sweep numbers up to 2^64 - 1. A `--dev` build and an optimized one gave the same bytes and answers.
+- The 2 million preview cells of those sweeps, each compared with an exact answer worked out from NOTES.md's rules. The project's tests only do that for sweeps that are stored exactly, and these were rounded too.
+- Calls in any order, on 100,000 small sweeps: empty pushes, pushing far ahead, `finish` in the middle and twice, and carrying on after it, for both `Decoder` and `Previewer`. Each encoder was given a row of the wrong size before every good one.
+- Salvage of those with strips, from cards that held up to three copies of each strip, damaged in different rows, with junk and repeated headers between them. The caller took rows late, and asked for ranges up to row 2^56. Every row, loss and count was the expected one.
+- Times and sizes for up to 4 million cells of railings, half-missing returns, pure noise and excavations in every other column, and for half a million areas with 400,000 strips. That included calling `finish` after every 512 bytes, and `settings` after every row. Nothing took over 1.2 s, and pure noise grew by 3%.
+- `stet release` of the package, which passes.
+
+### For the owner to decide
+These are besides the four above, which are still open. The sweep has one column, holding 1000 to 1005, with a tolerance of 0 and a jump of 50.
+
+5. **Should one bad bit in the signature stop salvage?** The low bit of byte 0 is flipped, so the settings, every row and all their checksums are intact. `Salvager()` fails with "this isn't a coded sweep", and gives no row. Flipping the low bit of byte 4 makes it report an unknown version. With strips, supplying the settings gets all six rows back. Without strips, no call does. The documents say that salvage fails if the *settings* are damaged, and don't say whether the signature counts as part of them.
+6. **Should the order of the excavations matter to `Salvager(settings)`?** The sweep has strips of 2 rows, and two areas of one cell, in rows 0 and 4. Given the same areas in the other order, salvage of the undamaged file finds no row, no loss and no count, just as on a blank card. README.md does ask for "exactly these settings". But the order changes nothing else about a sweep, so someone who types the settings in again from a notebook could conclude that it's gone.
