@@ -32,6 +32,11 @@ pub fn salvage(take salvager: Salvager, card: [u8], chunk_size: Size) -> Report 
   Report { pieces, row_count: salvager.finish() }
 }
 
+// The test is run with the bytes one at a time, and again with them all at once.
+pub fn salvaged(card: [u8], settings: Settings? = none) -> Report {
+  salvage(Salvager(settings), card, each(1, 10_000))
+}
+
 pub fn lost(first_row: Size, rows: Size) -> List<Salvaged> { [:loss(Loss { first_row, rows })] }
 
 pub data Preview { rows: List<List<u32>>, error: DecodeError? }

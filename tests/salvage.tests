@@ -5,7 +5,7 @@ import cavescan {
   no_return,
 }
 import codec
-import ./cards { Report, lost, parts_of, rows_of, salvage }
+import ./cards { Report, lost, parts_of, rows_of, salvage, salvaged }
 import ./scenes { with_strips }
 
 const a = Settings {
@@ -53,10 +53,6 @@ const b_scanned: List<u32> = scanned.map(d => if d == no_return { d } else { d +
 
 fn rows(first: Size, last: Size) -> List<Salvaged> {
   List.filled_by(last + 1 - first, i => Salvaged.row(first + i, restored[first + i]))
-}
-
-fn salvaged(card: [u8], settings: Settings? = none) -> Report {
-  salvage(Salvager(settings), card, each(1, 10_000))
 }
 
 fn with_row_zeroed(settings: Settings, row: Size) -> List<List<u8>> {

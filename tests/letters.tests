@@ -1,0 +1,49 @@
+// Salvage can do without the letters `CAVE`, but not without the version and the settings.
+
+import cavescan { DecodeError, Salvager, decode, encode }
+import ./cards { Preview, Report, lost, parts_of, preview, salvage, salvaged }
+import ./pillar { no_strips, rows, scanned, striped }
+
+test "wrong letters cost salvage no row, and the other readers refuse them" {
+  var file = encode(each(striped, no_strips), scanned)
+  bit = each(0..=32)
+  if bit < 32 { file[bit / 8] ^= u8(1) << (bit % 8) } else { file[..4].fill(0) }
+
+  expect salvaged(file) == Report { pieces: rows(0, 5), row_count: 6 }
+  expect decode(file) fails :not_a_sweep
+  for chunk_size in [1, file.size] {
+    expect preview(file, chunk_size) == Preview { rows: [], error: DecodeError.not_a_sweep }
+  }
+}
+
+test "wrong letters add nothing to what a spoiled row costs" {
+  settings = each(striped, no_strips)
+  var parts = parts_of(settings, scanned)
+  parts[0][0] ^= 1
+  parts[2].fill(0)
+  card = parts.flatten()
+  if settings == striped {
+    expect salvaged(card) == Report { pieces: rows(0, 1) + lost(2, 2) + rows(4, 5), row_count: 6 }
+    expect salvage(Salvager(first_row: 3, rows: 2), card, each(1, card.size))
+      == Report { pieces: lost(3, 1) + rows(4, 4), row_count: 6 }
+  } else {
+    expect salvaged(card) == Report { pieces: rows(0, 1), row_count: none }
+  }
+}
+
+test "with wrong letters and no version or settings to read, it isn't a sweep" {
+  var file = encode(striped, scanned)
+  file[0] ^= 1
+  expect salvaged(file[..each(1, 4, 5, 10)]) fails :not_a_sweep
+  file[each(4, 8)] ^= 1
+  expect salvaged(file) fails :not_a_sweep
+}
+
+test "a blank card isn't a sweep" { expect salvaged(List.filled(1000, u8(0))) fails :not_a_sweep }
+
+test "a wrong version isn't guessed, though supplied settings stand in for it" {
+  var file = encode(striped, scanned)
+  file[4] ^= 1
+  expect salvaged(file) fails DecodeError.unknown_version(3)
+  expect salvaged(file, striped) == Report { pieces: rows(0, 5), row_count: 6 }
+}
