@@ -16,6 +16,7 @@
 10. Strips change no restored distance or jump mark.
 11. A preview cell has no return exactly when no cell of its block has one.
 12. A preview takes no more memory for a tall sweep than for a short one.
+13. If the version and the settings are intact, salvage's answer doesn't depend on what the first four bytes hold.
 
 ## Other rules
 - A tolerance is a fixed amount plus parts per million of the true distance.
@@ -52,6 +53,8 @@
 - A strip that's repeated gives no row twice, and one that comes after a row of a later strip is skipped. Bytes after the sweep's end are ignored.
 - Anything from a sweep with another number or other settings counts as damage. So does an end that counts fewer rows than have been found.
 - A file without strips is one strip.
+- The letters `CAVE` may be any four bytes. But if they're wrong and the version or the settings can't be read from byte 4 on, it fails as not a coded sweep, even if they're only cut short. Ordinary reading and the preview always refuse wrong letters.
+- The version byte counts as part of the settings, and is never guessed.
 - If the settings at the file's start are damaged, it fails, unless the caller supplies them. Then the bytes may begin anywhere. Supplied settings are refused if they have no strips, or an excavation past the last column.
 - Given a first row and a count, it gives only the rows and losses in that range, which may be empty or run past the last row. With strips of 64, the last 100 of the benchmark's 10,000 rows take under a tenth of the time that all do.
 - Its memory grows with neither the rows nor the length of the damage. Its time goes with the bytes, cells and areas, however many strips there are, even on a card full of junk.

@@ -1,7 +1,7 @@
 // The rules of NOTES.md, for the calls that a user makes. They rest on the claims of `Encoder` and
 // `Decoder`, which say the same of a file that's written by rows and pushed in any chunks.
 
-import ./cavescan { Settings, Sweep, decode, encode }
+import ./cavescan { Salvager, Settings, Sweep, decode, encode }
 import ./coder/rounding { rounded }
 import ./coder/rules { is_kept, is_marked, is_within, row_of }
 
@@ -98,6 +98,28 @@ pub fn is_refused_when_cut(settings: Settings, scanned: [u32], size: Size) -> Bo
   if size >= file.size { return true }
   _ = decode(file[..size]) catch _ { return true }
   false
+}
+
+// Rule 13. If the settings can be read after `CAVE`, any other four bytes get the same first
+// answer, and leave the salvager in the same state. So every later answer is the same too.
+pub fn ignores_letters(
+  letters: [u8; 4],
+  rest: [u8],
+  first_row: Size,
+  rows: Size,
+) -> ProofOnly<Bool> {
+  claim succeeds and result
+
+  var right = Salvager(none, first_row, rows), other = Salvager(none, first_row, rows)
+  right.push(concat(["CAVE", rest]))
+  other.push(concat([letters, rest]))
+  expected = right.next() catch _ { none }
+  found = other.next() catch _ { return proof_only(right.settings() is none) }
+  if right.settings() is none {
+    return proof_only(other.settings() is none and found is none)
+  }
+
+  proof_only(found == expected and identical(other, right))
 }
 
 proof fn cell_in_row<T: Exact>(grid: [T], columns: Int, i: Int) {

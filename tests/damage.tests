@@ -1,10 +1,13 @@
 // Rules 8 and 9, for made-up sweeps under random damage. Each byte on the card remembers its place
 // in the file, so the test knows which rows have to come back without knowing how they're found.
 
-import cavescan { Loss, Salvaged, Salvager, Settings, decode, encode }
+import cavescan { DecodeError, Loss, Salvaged, Salvager, Settings, decode, encode }
 import random
 import ./cards { Report, lost, parts_of, rows_of, salvage }
+import ./pillar
 import ./scenes { Scene, scene, with_strips }
+
+const version_place = 4
 
 // `place` is none for a byte that's foreign to the file.
 data Byte { value: u8, place: Int? = none }
@@ -48,6 +51,11 @@ fn Card.has_intact(self, start: Int, end: Int) -> Bool {
   at = @bytes.find_where(byte => byte.place == start) else return false
   (@bytes.slice(at, at + end - start) else return false).map(byte => byte.place)
     == List.filled_by(end - start, i => some(start + i))
+}
+
+// Whether the version and the settings are intact, and where they were written.
+fn Card.has_settings(self) -> Bool {
+  @bytes.get(version_place)?.place == version_place and @has_intact(version_place, @header_size)
 }
 
 fn Card.values(self) -> List<u8> { @bytes.map(byte => byte.value) }
@@ -96,7 +104,7 @@ fn expect_salvage(made: Scene, card: Card, supplied: Settings?, edit rng: random
   height = made.settings.strips?.rows else rows + 1
   for y in 0..=rows {
     start = if made.settings.strips is none {
-      0
+      version_place
     } else {
       max(card.starts[if y < rows { y - y % height } else { y }], card.header_size)
     }
@@ -120,9 +128,7 @@ test "damage costs only rows of the strips that it touches, and none is made up"
   made.settings = with_strips(made.settings, 1 + rng.below(4))
   card = damaged(made, edit rng)
   expect_salvage(made, card, made.settings, edit rng)
-  if card.bytes.first()?.place == 0 and card.has_intact(0, card.header_size) {
-    expect_salvage(made, card, none, edit rng)
-  }
+  if card.has_settings() { expect_salvage(made, card, none, edit rng) }
 }
 
 test "without strips, the rows before the damage come back" (seed: Int) {
@@ -130,8 +136,46 @@ test "without strips, the rows before the damage come back" (seed: Int) {
   made = scene(seed)
   var rng = random.new(seed)
   card = damaged(made, edit rng)
-  if card.bytes.first()?.place == 0 and card.has_intact(0, card.header_size) {
-    expect_salvage(made, card, none, edit rng)
+  if card.has_settings() { expect_salvage(made, card, none, edit rng) }
+}
+
+type Answer = report(Report) | failure(DecodeError)
+
+fn answer(take salvager: Salvager, card: [u8], chunk_size: Size) -> Answer {
+  Answer.report(salvage(salvager, card, chunk_size)) catch error { Answer.failure(error) }
+}
+
+test "the first four bytes only decide how salvage fails" (seed: Int, letters: [u8; 4]) {
+  set_time_limit(120s)
+  var made = scene(seed), rng = random.new(seed)
+  if rng.chance(0.5) { made.settings = with_strips(made.settings, 1 + rng.below(4)) }
+  bytes = damaged(made, edit rng).values()
+  rest = bytes[min(version_place, bytes.size)..]
+  (first, count) = (rng.below(3), rng.below(12))
+
+  var expected = answer(Salvager(none, first, count), concat(["CAVE", rest]), 1 << 20)
+  card = concat([letters, rest])
+  if not card.starts_with("CAVE") {
+    expect decode(card) fails :not_a_sweep
+    if expected is :failure(_) { expected = :failure(:not_a_sweep) }
+  }
+
+  expect answer(Salvager(none, first, count), card, 1 + rng.below(8)) == expected
+}
+
+test "any one changed byte costs only the rows that need it" {
+  set_time_limit(120s)
+  made = Scene { settings: each(pillar.striped, pillar.no_strips), distances: pillar.scanned }
+  whole = written(made)
+  var rng = random.new(1)
+  for at, byte in whole.bytes {
+    var card = copy whole
+    card.bytes[at] = Byte { value: byte.value ^ u8(1 + rng.below(255)) }
+    if card.has_settings() {
+      expect_salvage(made, card, none, edit rng)
+    } else {
+      expect answer(Salvager(), card.values(), 1) is :failure(_)
+    }
   }
 }
 
