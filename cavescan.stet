@@ -15,7 +15,7 @@ part preview, salvage, proofs/previews, proofs/salvages, proofs/sweeps
 import system
 import ./coder/blocks { Point, TrueRows, distances_of, halve, stand_for }
 import ./coder/finder { FoundRow, RowFinder }
-import ./coder/frames { FrameReader, FrameWriter, Remainder, checksum_after, file_bytes }
+import ./coder/frames { FrameReader, FrameWriter, Remainder, checksum_after, file_bytes, magic }
 import ./coder/header { can_start_header, header_bytes, header_of, read_header, version_of }
 import ./coder/jumps
 import ./coder/marks { end_bytes, end_of, mark_bytes, mark_of, tag_for, tag_of }

@@ -113,12 +113,15 @@ pub fn ignores_letters(
   var right = Salvager(none, first_row, rows), other = Salvager(none, first_row, rows)
   right.push(concat(["CAVE", rest]))
   other.push(concat([letters, rest]))
+  prove other.has_same_decoder(right)
   expected = right.next() catch _ { none }
   found = other.next() catch _ { return proof_only(right.settings() is none) }
   if right.settings() is none {
     return proof_only(other.settings() is none and found is none)
   }
 
+  prove other.settings() is not none
+  prove identical(other, right)
   proof_only(found == expected and identical(other, right))
 }
 

@@ -26,18 +26,18 @@ pub SalvageError is Shown {
 // it.
 pub unique type Salvager { source: Source, reported: Size, end: Size, ready: (Size, Row)? = none }
   claim if @ready is some((number, _)) { @reported <= number < @end }
-  claim if @source is :header(decoder) { decoder.rows is none }
+  claim if @source is :header(opening) { opening.decoder.rows is none }
   claim if @ready is some((number, row)) {
     @source is :rows(recovery) and recovery.finder.passed == number + 1 and every history: History {
       if recovery.has_found_only(history) { history.is_restored(number, row.distances, row.cells) }
     }
   }
 
-// The settings are read just as a `Decoder` reads them.
-type Source = header(Decoder) | rows(Recovery)
+type Source = header(Opening) | rows(Recovery)
 
-// Without `settings`, the bytes have to begin with the file's header. With those that the sweep was
-// written with, they may begin anywhere, and hold other sweeps too.
+// Without `settings`, the bytes have to begin at the file's start, though the first four may hold
+// anything. With those that the sweep was written with, they may begin anywhere, and hold other
+// sweeps too.
 //
 // Only the rows and losses among `rows` rows from `first_row` are given. Other strips aren't
 // decoded.
@@ -60,7 +60,7 @@ pub fn Salvager.new(
 }
 
 fn source_for(take settings: Settings?) -> Source fails SalvageError {
-  supplied = settings else return :header(Decoder())
+  supplied = settings else return :header(Opening())
   if supplied.strips is none { fail :no_strips }
   if supplied.find_stray_excavation() is some(index) { fail :stray_excavation(index) }
   :rows(Recovery { finder: RowFinder(supplied), decoder: RowDecoder(supplied) })
@@ -71,7 +71,7 @@ pub fn Salvager.push(edit self, bytes: [u8]) {
   claim @is_past_a_loss() == (old self).is_past_a_loss()
 
   match edit @source {
-    :header(decoder) => decoder.push(bytes)
+    :header(opening) => opening.push(bytes)
     :rows(recovery) => recovery.finder.push(bytes)
   }
 }
@@ -144,24 +144,46 @@ pub fn Salvager.finish(take self) -> Size? fails DecodeError {
   match take @source {
     :rows(recovery) => recovery.finder.row_count
     :header(unread) => {
-      var decoder = unread
-      decoder.finish()
+      var opening = unread
+      opening.decoder.finish() catch error { fail opening.failure_for(error) }
       panic("a sweep can't end before its header")
     }
   }
 }
 
 fn Salvager.read_settings(edit self) fails DecodeError {
-  :header(decoder) = edit @source else return
-  if decoder.stage is :failed(error) { fail error }
-  decoder.read_settings() catch error {
-    decoder.stage = :failed(error)
-    fail error
+  :header(opening) = edit @source else return
+  if opening.decoder.stage is :failed(error) { fail opening.failure_for(error) }
+  opening.decoder.read_settings() catch error {
+    opening.decoder.stage = :failed(error)
+    fail opening.failure_for(error)
   }
 
-  rows = decoder.rows.take() else return
-  finder = RowFinder.after_header(rows.settings(), decoder.frames)
+  rows = opening.decoder.rows.take() else return
+  finder = RowFinder.after_header(rows.settings(), opening.decoder.frames)
   @source = :rows(Recovery { finder, decoder: rows })
+}
+
+// The version and the settings are read just as a `Decoder` reads them. It's given the right
+// letters in place of the file's first bytes, since the header's checksum shows whether this is a
+// sweep.
+type Opening { letters: List<u8>, decoder: Decoder } where letters.size <= magic.size
+
+fn Opening.new() -> Opening {
+  var decoder = Decoder()
+  decoder.push(magic)
+  Opening { letters: [], decoder }
+}
+
+fn Opening.push(edit self, bytes: [u8]) {
+  letters = bytes.first_items(magic.size - @letters.size)
+  @letters.extend(letters)
+  @decoder.push(bytes[letters.size..])
+}
+
+// With neither the right letters nor settings, nothing says that the bytes were ever a sweep.
+fn Opening.failure_for(self, error: DecodeError) -> DecodeError {
+  if magic.starts_with(@letters) { error } else { :not_a_sweep }
 }
 
 // Decodes the rows that are found. `is_in_step` says whether the last of them was decoded.

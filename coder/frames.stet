@@ -8,7 +8,7 @@ import crc
 import leb128
 import ./arrival { agrees }
 
-const magic: [u8] = "CAVE"
+pub const magic: [u8] = "CAVE"
 const signature_size = 5
 const checksum_size = 4
 

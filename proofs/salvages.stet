@@ -29,3 +29,10 @@ spec fn Salvager.is_past_a_loss(self) -> Bool {
   if @ready is some((number, _)) { return number == @reported }
   @reported >= @end or @source is :rows(recovery) and recovery.finder.row_count == @reported
 }
+
+// Whether both have yet to read the header, and will read it from the same bytes.
+internal spec fn Salvager.has_same_decoder(self, other: Salvager) -> Bool {
+  @source is :header(mine)
+    and other.source is :header(theirs)
+    and identical(mine.decoder, theirs.decoder)
+}
