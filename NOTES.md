@@ -12,7 +12,7 @@
 6. Ordinary reading refuses a damaged or unfinished file, and never reads it as a different cave.
 7. Coding a sweep row by row takes no more memory for a tall sweep than for a short one.
 8. Every row that salvage gives is exactly the row of that number in the undamaged file. A lost row is never made up, or passed off as missing returns.
-9. Damage costs only rows of the strips that it touches, so long as the settings are known and the strips are in order.
+9. Salvage goes forward only, and stops at the sweep's end. So long as the settings are known, a row comes back if its strip is intact from the strip's start through that row, unless a row of a later strip or the sweep's end was found first.
 10. Strips change no restored distance or jump mark.
 11. A preview cell has no return exactly when no cell of its block has one.
 12. A preview takes no more memory for a tall sweep than for a short one.
@@ -48,9 +48,9 @@
 ### Salvage
 - It gives each row that it can, with its number, and each run of lost rows. They come in rising order, each row once, and neighboring losses are one run. How the bytes are cut into chunks makes no difference.
 - At the end it gives the number of rows, or none if the file's end can't be read. Then no loss is reported after the last row found.
-- Whatever bytes were changed, removed or inserted, a row comes back if its strip is intact from the strip's start through that row.
-- A second copy of a strip fills in for a damaged first one.
-- A strip that's repeated gives no row twice, and one that comes after a row of a later strip is skipped. Bytes after the sweep's end are ignored.
+- A second copy of a strip fills in for a damaged first one, if it comes before any row of a later strip, and before the end.
+- A strip that's repeated gives no row twice, and one that comes after a row of a later strip is skipped. So fragments should be given in the file's order.
+- Bytes after the sweep's end are ignored, even if that end is an early copy, or they hold a good copy of rows that were lost.
 - Anything from a sweep with another number or other settings counts as damage. So does an end that counts fewer rows than have been found.
 - A file without strips is one strip.
 - The letters `CAVE` may be any four bytes. But if they're wrong and the version or the settings can't be read from byte 4 on, it fails as not a coded sweep, even if they're only cut short. Ordinary reading and the preview always refuse wrong letters.

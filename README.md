@@ -105,7 +105,12 @@ That prints:
 | `salvager.settings()` | Returns the settings, once they're known |
 | `salvager.finish()` | Returns the number of rows, or none if the file's end can't be read. Then no loss was reported after the last row found. Take the rows first, since it discards any that are left |
 
-A row comes back if its strip is intact from the strip's start through that row, whatever was changed, removed or inserted elsewhere. A file without strips is one strip. No row is given twice, and a strip that comes after a later one is skipped.
+Salvage can't know what's still to come, so it goes forward only, and stops at the sweep's end. A row comes back if its strip is intact from the strip's start through that row, unless a row of a later strip or the sweep's end was found first. A file without strips is one strip, and no row is given twice.
+- An early end costs rows. A copy of the file's last bytes loses every row after it, even if all the strips are intact and in order.
+- A later strip that comes early costs rows too. Once a row of it is found, earlier strips are skipped.
+- A good copy after the end isn't read, even if it has the rows that were lost.
+
+**If a file is in fragments, give them in the file's order,** which may not be the card's. If you don't know that order, give each fragment to its own `Salvager(settings)`, and order them by the row numbers that you get.
 
 **Give each sweep on a card a new `sweep_number`.** Cards are reused, and salvage treats anything with another number or other settings as damage. But sweeps that share both can't always be told apart. Salvage may then give an old sweep's strip as this one's, or stop at the old one's end.
 
@@ -178,7 +183,7 @@ The proofs are about calls that return, so they don't cover running out of memor
 ## What's only tested
 
 - That damage is refused, and reported in the right place. It's proved only that the function which reads a frame never accepts one unless its checksum matches. The tests flip each bit of a file and expect the exact failure, change bytes in long frames, and move frames. The checksums have 32 bits, and don't stop a deliberate forgery.
-- That salvage reads the settings correctly, gives every row whose strip is intact through it, and takes none from a sweep with another number or other settings. Also that the row numbers, and the count from `finish`, are the true ones. The tests damage random sweeps in several places, with junk and an older sweep's bytes, and read them in random chunks and ranges. This rests on the same checksums, and on a 64-bit tag for the settings.
+- That salvage reads the settings correctly, gives every row whose strip is intact through it unless a later row or the end came first, and takes none from a sweep with another number or other settings. Also that the row numbers, and the count from `finish`, are the true ones. The tests damage random sweeps in several places, with junk and an older sweep's bytes, and read them in random chunks and ranges. Others put a sweep's strips and its end in random orders, with repeats. This rests on the same checksums, and on a 64-bit tag for the settings.
 - That salvage fails as `not_a_sweep` if the letters are wrong and the settings can't be read, that it guesses no version, and that ordinary reading and the preview refuse wrong letters.
 - That salvage's memory is the same for a million rows or 200 MB of damage, and that many strips, many areas and six kinds of junk don't make it slow. It holds a copy of the chunk that it's working on. Unless the settings are supplied, it waits for a header as a decoder does.
 - That a preview shows the mean of the nearest surface in a block with a jump, and averages two corners that can't be a jump apart. The tests compare it with a plain version, on random sweeps that are stored exactly and on every block that can be made from nine chosen distances.

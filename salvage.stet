@@ -20,7 +20,8 @@ pub SalvageError is Shown {
   }
 }
 
-// Push the bytes in chunks of any size, and after each, call `next` until it returns none.
+// Push the bytes in chunks of any size, and after each, call `next` until it returns none. It goes
+// forward only, and stops at the sweep's end, so push a file's fragments in the file's order.
 //
 // The rows `reported..end` have yet to be given or called lost. `ready` waits for the loss above
 // it.

@@ -3,6 +3,7 @@
 import cavescan {
   DecodeError, Encoder, Loss, Previewer, Row, Salvaged, Salvager, Settings, decode, encode,
 }
+import ./scenes { Scene }
 
 // Returns each row's bytes, and then the last bytes.
 pub fn parts_of(settings: Settings, distances: [u32]) -> List<List<u8>> {
@@ -38,6 +39,23 @@ pub fn salvaged(card: [u8], settings: Settings? = none) -> Report {
 }
 
 pub fn lost(first_row: Size, rows: Size) -> List<Salvaged> { [:loss(Loss { first_row, rows })] }
+
+// The report for some rows, when just those numbered `given` are found.
+pub fn report_of(made: Scene, given: [Int], row_count: Int?, first: Int, end: Int) -> Report {
+  rows = rows_of(made.settings, made.distances)
+  var pieces = List<Salvaged>()
+  for y in first..min(end, row_count else (given.max() else 0) + Int(not given.is_empty())) {
+    if given.has(y) {
+      pieces.push(:row(y, rows[y]))
+    } else if pieces.last() is some(:loss(Loss { first_row, .. })) {
+      pieces = pieces[..pieces.size - 1] + lost(first_row, y + 1 - first_row)
+    } else {
+      pieces.extend(lost(y, 1))
+    }
+  }
+
+  Report { pieces, row_count }
+}
 
 pub data Preview { rows: List<List<u32>>, error: DecodeError? }
 

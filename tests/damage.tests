@@ -1,9 +1,9 @@
 // Rules 8 and 9, for made-up sweeps under random damage. Each byte on the card remembers its place
 // in the file, so the test knows which rows have to come back without knowing how they're found.
 
-import cavescan { DecodeError, Loss, Salvaged, Salvager, Settings, decode, encode }
+import cavescan { DecodeError, Salvager, Settings, decode, encode }
 import random
-import ./cards { Report, lost, parts_of, rows_of, salvage }
+import ./cards { Report, parts_of, report_of, salvage }
 import ./pillar
 import ./scenes { Scene, scene, with_strips }
 
@@ -72,23 +72,6 @@ fn damaged(made: Scene, edit rng: random.Rng) -> Card {
   older_file = encode(older, made.distances.reversed())
   for _ in 0..rng.below(6) { card.damage(edit rng, older_file) }
   card
-}
-
-// The report for some rows, when just those numbered `given` are found.
-fn report_of(made: Scene, given: [Int], row_count: Int?, first: Int, end: Int) -> Report {
-  rows = rows_of(made.settings, made.distances)
-  var pieces = List<Salvaged>()
-  for y in first..min(end, row_count else (given.max() else 0) + Int(not given.is_empty())) {
-    if given.has(y) {
-      pieces.push(:row(y, rows[y]))
-    } else if pieces.last() is some(:loss(Loss { first_row, .. })) {
-      pieces = pieces[..pieces.size - 1] + lost(first_row, y + 1 - first_row)
-    } else {
-      pieces.extend(lost(y, 1))
-    }
-  }
-
-  Report { pieces, row_count }
 }
 
 fn expect_salvage(made: Scene, card: Card, supplied: Settings?, edit rng: random.Rng) {
