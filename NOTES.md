@@ -56,6 +56,7 @@
 - The letters `CAVE` may be any four bytes. But if they're wrong and the version or the settings can't be read from byte 4 on, it fails as not a coded sweep, even if they're only cut short. Ordinary reading and the preview always refuse wrong letters.
 - The version byte counts as part of the settings, and is never guessed.
 - If the settings at the file's start are damaged, it fails, unless the caller supplies them. Then the bytes may begin anywhere. Supplied settings are refused if they have no strips, or an excavation past the last column.
+- Supplied settings have to be exactly the sweep's, with the excavations in the same order. If they differ in any way, it gives no rows, no loss and an unknown number of rows.
 - Given a first row and a count, it gives only the rows and losses in that range, which may be empty or run past the last row. With strips of 64, the last 100 of the benchmark's 10,000 rows take under a tenth of the time that all do.
 - Its memory grows with neither the rows nor the length of the damage. Its time goes with the bytes, cells and areas, however many strips there are, even on a card full of junk.
 

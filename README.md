@@ -114,7 +114,7 @@ Salvage can't know what's still to come, so it goes forward only, and stops at t
 
 **Give each sweep on a card a new `sweep_number`.** Cards are reused, and salvage treats anything with another number or other settings as damage. But sweeps that share both can't always be told apart. Salvage may then give an old sweep's strip as this one's, or stop at the old one's end.
 
-Keep a copy of the settings off the card, since they're stored only at the file's start.
+**Keep an exact copy of the settings off the card,** since they're stored only at the file's start. The order of the excavations counts. Supplied settings that differ in any way give no rows, no loss and an unknown number of rows, just as a blank card does. So if a sweep seems to be gone, check the settings, or try `Salvager()` from the file's start.
 
 ## Previewing a sweep at half size
 

@@ -38,7 +38,8 @@ type Source = header(Opening) | rows(Recovery)
 
 // Without `settings`, the bytes have to begin at the file's start, though the first four may hold
 // anything. With those that the sweep was written with, they may begin anywhere, and hold other
-// sweeps too.
+// sweeps too. Settings that differ in any way find nothing, even if it's only in the order of the
+// excavations.
 //
 // Only the rows and losses among `rows` rows from `first_row` are given. Other strips aren't
 // decoded.
