@@ -1,14 +1,21 @@
 // Salvage needs no more memory for a million rows, or 200 MB of damage, than for a short sweep.
 
-import cavescan { Encoder, Salvager, Settings, Strips }
+import cavescan { Allowance, Encoder, Loss, Row, Salvaged, Salvager, Settings, Strips }
+import leb128
 import random
 import tasks
 import ../bench/trial { settings_for }
 
+const limits = tasks.Limits { memory: 192 << 10 }
+
 fn main() {
+  read_junk()
+  read_false_size(1 << 40, 200_000_000)
+}
+
+fn read_junk() {
   for (rows, junk_sectors) in [(100, 1), (1_000_000, 1), (100, 400_000)] {
     for height in [some(1), 64, none] {
-      limits = tasks.Limits { memory: 192 << 10 }
       given = tasks.isolated(limits: limits, () => stream(rows, junk_sectors, height))
 
       // The junk is in row 10, and costs the rest of its strip.
@@ -47,4 +54,45 @@ fn feed(edit salvager: Salvager, bytes: [u8]) -> Int {
   var rows = 0
   while salvager.next() is some(piece) { rows += Int(piece is :row(_, _)) }
   rows
+}
+
+// Row 3 of six is replaced by a size, and then by zeros.
+fn read_false_size(size: u64, zeros: Size) {
+  settings = Settings {
+    columns: 1,
+    tolerance: Allowance {},
+    jump: Allowance { fixed: 50 },
+    strips: Strips { rows: 2, sweep_number: 1 },
+  }
+
+  var encoder = Encoder(settings), card = List<u8>(), expected = List<Salvaged>()
+  for y in 0..6 {
+    row = Row { distances: [u32(1000 + y)], cells: [:continuous] }
+    bytes = encoder.add_row(row.distances)
+    if y == 3 {
+      leb128.put(edit card, size)
+      card.grow_by(zeros, 0)
+      expected.push(:loss(Loss { first_row: y, rows: 1 }))
+    } else {
+      card.extend(bytes)
+      expected.push(:row(y, row))
+    }
+  }
+
+  card.extend(encoder.finish())
+  (pieces, row_count) = tasks.isolated(limits: limits, () => salvage_by_sectors(card)) catch error {
+    panic("a size of {size} stopped salvage: {error}")
+  }
+
+  if pieces != expected or row_count != 6 { panic("a size of {size} didn't cost just its own row") }
+}
+
+fn salvage_by_sectors(card: [u8]) -> (List<Salvaged>, Size?) {
+  var salvager = Salvager(), pieces = List<Salvaged>()
+  for sector in card.chunks(512) {
+    salvager.push(sector)
+    while salvager.next() is some(piece) { pieces.push(piece) }
+  }
+
+  (pieces, salvager.finish())
 }
