@@ -2,6 +2,7 @@
 
 ## Open questions about the spec
 - **What should a preview show for a block that holds both a ledge and the wall?** The ticket asks for a mean, but the mean of the two is a point in the air, which rule 4 forbids. Here such a block shows its nearest surface alone, since that's what stands in front. Showing the surface with the most cells would keep the rule too.
+- **Should a header's size have a limit?** A header that claims 2^40 bytes, gives a valid number of columns and then runs into zeros reads as a list of empty excavations. So a reader holds all that's pushed, as does salvage without supplied settings, whatever the letters are. Refusing it would limit the number of excavations, so here it waits.
 
 ## Rules that must always hold
 1. Every distance comes back within the tolerance for its true range.
@@ -17,6 +18,7 @@
 11. A preview cell has no return exactly when no cell of its block has one.
 12. A preview takes no more memory for a tall sweep than for a short one.
 13. If the version and the settings are intact, salvage's answer doesn't depend on what the first four bytes hold.
+14. Salvage's memory doesn't grow with the length of the damage, whatever size a row claims to have. The question above is the one exception.
 
 ## Other rules
 - A tolerance is a fixed amount plus parts per million of the true distance.
@@ -58,7 +60,7 @@
 - If the settings at the file's start are damaged, it fails, unless the caller supplies them. Then the bytes may begin anywhere. Supplied settings are refused if they have no strips, or an excavation past the last column.
 - Supplied settings have to be exactly the sweep's, with the excavations in the same order. If they differ in any way, it gives no rows, no loss and an unknown number of rows.
 - Given a first row and a count, it gives only the rows and losses in that range, which may be empty or run past the last row. With strips of 64, the last 100 of the benchmark's 10,000 rows take under a tenth of the time that all do.
-- Its memory grows with neither the rows nor the length of the damage. Its time goes with the bytes, cells and areas, however many strips there are, even on a card full of junk.
+- Its memory doesn't grow with the rows. Its time goes with the bytes, cells and areas, however many strips there are, even on a card full of junk.
 
 ### Preview
 - It has half the rows and half the columns, each rounded up, and holds only distances. A cell stands for a block of 2 rows and 2 columns, counted from row 0 and column 0. The last blocks may be smaller.

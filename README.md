@@ -161,6 +161,7 @@ For salvage ([salvage.stet](salvage.stet)):
 - Two losses never come one after the other, and a loss is only reported once a later row or the file's end has been found.
 - Each row that it gives is exactly what ordinary reading gives for that number, so long as it has the sweep's own settings and has picked out the right bytes for each row. That it gets those right, and gives every row that could be saved, is only tested.
 - If it can read the settings from a first chunk that begins with `CAVE`, any other four bytes there give the same answers. If it can't, other letters give no settings, row or loss either. That this holds when the settings come in several chunks is only tested.
+- Whatever size a row claims, the search for rows ([coder/finder.stet](coder/finder.stet)) never waits for more with as many unread bytes as the largest row takes, which is 28 for each column and 22 more. That it lets go of the bytes it has read is only tested.
 
 For a preview ([preview.stet](preview.stet)), if it's given what an `Encoder` returned, in chunks of any size:
 - `next_row` never fails before `finish` is called. It returns a row of half the width for each two rows, in order, and all of them once the whole file has been pushed. `finish` succeeds exactly if it has been.
@@ -185,7 +186,7 @@ The proofs are about calls that return, so they don't cover running out of memor
 - That damage is refused, and reported in the right place. It's proved only that the function which reads a frame never accepts one unless its checksum matches. The tests flip each bit of a file and expect the exact failure, change bytes in long frames, and move frames. The checksums have 32 bits, and don't stop a deliberate forgery.
 - That salvage reads the settings correctly, gives every row whose strip is intact through it unless a later row or the end came first, and takes none from a sweep with another number or other settings. Also that the row numbers, and the count from `finish`, are the true ones. The tests damage random sweeps in several places, with junk and an older sweep's bytes, and read them in random chunks and ranges. Others put a sweep's strips and its end in random orders, with repeats. This rests on the same checksums, and on a 64-bit tag for the settings.
 - That salvage fails as `not_a_sweep` if the letters are wrong and the settings can't be read, that it guesses no version, and that ordinary reading and the preview refuse wrong letters.
-- That salvage's memory is the same for a million rows or 200 MB of damage, and that many strips, many areas and six kinds of junk don't make it slow. It holds a copy of the chunk that it's working on. Unless the settings are supplied, it waits for a header as a decoder does.
+- That salvage's memory is the same for a million rows or 200 MB of damage, even after a false size, and that many strips, many areas and six kinds of junk don't make it slow. It holds a copy of the chunk that it's working on. Unless the settings are supplied, it waits for a header as a decoder does, even after wrong letters.
 - That a preview shows the mean of the nearest surface in a block with a jump, and averages two corners that can't be a jump apart. The tests compare it with a plain version, on random sweeps that are stored exactly and on every block that can be made from nine chosen distances.
 - That a preview's rows are ready as early as they can be, that a bad file fails as in ordinary reading after those rows, and that its memory is the same for a million rows.
 - That a damaged size doesn't make the decoder hold the rest of the file. A row's size has a limit. A header's has none, so the decoder waits until what has come can't be a header, and a forged one can keep it waiting.

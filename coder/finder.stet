@@ -64,6 +64,14 @@ fn RowFinder.search_start(self) -> Size { max(@used - (mark_size - 1), 0) }
 pub fn RowFinder.next(edit self, settings: Settings) -> FoundRow? {
   claim @has_moved_on(old self, settings, result)
   claim if old @row_count is not none { result is none and @row_count == old @row_count }
+
+  // Rule 14. Whatever size a frame claims, it waits with no more than a row can take, which is 28
+  // bytes for each cell, 8 for the states and 14 for the frame.
+  claim if result is none and @row_count is none {
+    @used == @buffer.size
+      and if @trail is some(trail) { trail.frames.unread().size < 28 * settings.columns + 22 }
+  }
+
   claim terminates
 
   while @row_count is none {

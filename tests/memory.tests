@@ -1,9 +1,12 @@
-// Rule 7. The limit counts all that the encoder and the decoder hold, in whatever field.
+// Rules 7 and 14. The limit counts all that the encoder and the readers hold, in whatever field.
 // test/memory.stet has far taller sweeps, which show a slower leak.
 
-import cavescan { DecodeError, Decoder, Encoder }
+import cavescan { DecodeError, Decoder, Encoder, Salvager, Settings }
+import leb128
 import random
 import tasks
+import ./cards { Report, parts_of, salvage }
+import ./pillar { no_strips, scanned, striped }
 import ./scenes { winding_trench }
 
 // Passes rough rows, with gaps and jumps, through both. Returns how many came back.
@@ -48,4 +51,36 @@ test "a tall sweep that's damaged fits in the same memory too" {
   set_time_limit(120s)
   limits = tasks.Limits { memory: 192 << 10 }
   expect tasks.isolated(limits: limits, () => stream_damaged(20_000)) fails DecodeError.damaged(_)
+}
+
+fn salvage_in_little_memory(card: [u8], supplied: Settings? = none, first_row: Size = 0) -> Report {
+  limits = tasks.Limits { memory: 192 << 10 }
+  tasks.isolated(limits: limits, () => salvage(Salvager(supplied, first_row), card, 512))
+}
+
+// The size stands where a strip's mark, a row or the end should be.
+test "whatever size a frame claims, long damage costs salvage no more than short" {
+  set_time_limit(120s)
+  (settings, supplied) =
+    each<(Settings, Settings?)>((no_strips, none), (striped, none), (striped, striped))
+  parts = parts_of(settings, scanned)
+  (spoiled, first_row) = (each(2, 3, 6), each(0, 5))
+  for bits in 0..64 {
+    var before = parts[..spoiled].flatten()
+    leb128.put(edit before, u64(1) << bits)
+    after = parts[spoiled + 1..].flatten()
+    expect salvage_in_little_memory(
+      concat([before, List.filled(250_000, u8(0)), after]),
+      supplied,
+      first_row,
+    ) == salvage_in_little_memory(concat([before, [0], after]), supplied, first_row)
+  }
+}
+
+test "salvage doesn't hold a card that isn't a sweep, whatever its fifth byte is" (seed: Int) {
+  set_time_limit(120s)
+  var rng = random.new(seed), card = concat(["JUNK", [u8(rng.below(4))]])
+  leb128.put(edit card, u64(1) << rng.below(64))
+  card.extend(List.filled_by(500, _ => u8(rng.below(256))).repeat(500))
+  expect salvage_in_little_memory(card) fails DecodeError.not_a_sweep
 }
