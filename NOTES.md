@@ -1,7 +1,6 @@
 # Notes
 
 ## Open questions about the spec
-- **What should a preview show for a block that holds both a ledge and the wall?** The ticket asks for a mean, but the mean of the two is a point in the air, which rule 4 forbids. Here such a block shows its nearest surface alone, since that's what stands in front. Showing the surface with the most cells would keep the rule too.
 - **Should a header's size have a limit?** A header that claims 2^40 bytes, gives a valid number of columns and then runs into zeros reads as a list of empty excavations. So a reader holds all that's pushed, as does salvage without supplied settings, whatever the letters are. Refusing it would limit the number of excavations, so here it waits.
 
 ## Rules that must always hold
@@ -12,7 +11,7 @@
 5. No distance is predicted from the other side of a marked jump.
 6. Ordinary reading refuses a damaged or unfinished file, and never reads it as a different cave.
 7. Coding a sweep row by row takes no more memory for a tall sweep than for a short one.
-8. Every row that salvage gives is exactly the row of that number in the undamaged file. A lost row is never made up, or passed off as missing returns.
+8. Every row that salvage gives is exactly the row of that number in the undamaged file. A lost row is never made up, or passed off as missing returns. Sweeps that share a number and settings can't always be told apart. That's the one limit on this rule, besides forgery and a chance match of a checksum.
 9. Salvage goes forward only, and stops at the sweep's end. So long as the settings are known, a row comes back if its strip is intact from the strip's start through that row, unless a row of a later strip or the sweep's end was found first.
 10. Strips change no restored distance or jump mark.
 11. A preview cell has no return exactly when no cell of its block has one.
@@ -35,7 +34,7 @@
 - A row of the wrong size is refused, and the encoder can carry on.
 - A sweep may have no rows.
 - Bytes after the end of a sweep are refused.
-- One flipped bit in a complete file is always reported as damage to its frame, or to the signature. If more bits of a frame's size are wrong, the file may be reported as cut short. By a chance match of a checksum, `finish` reports under 1 in 50 million cut files as damaged.
+- One flipped bit in a complete file is always reported as damage to its frame, or to the signature. If more bits of a frame's size are wrong, the file may be reported as cut short. For a header's size, the chunks can decide which. By a chance match of a checksum, `finish` reports under 1 in 50 million cut files as damaged.
 - Once a decoder has found damage, every later call fails in the same way, and it drops what's pushed. A file that's only cut short can still be continued.
 - `Decoder.finish` checks and discards any rows that weren't taken, and still succeeds. If there were any, `next_row` fails with `rows_discarded` from then on, though the rest of the file can still be pushed and checked.
 - Coding a restored sweep again, with the same settings, moves no distance. Its jumps are found afresh, so one that's near the limit can be lost or gained.
@@ -65,8 +64,8 @@
 ### Preview
 - It has half the rows and half the columns, each rounded up, and holds only distances. A cell stands for a block of 2 rows and 2 columns, counted from row 0 and column 0. The last blocks may be smaller.
 - A cell shows the mean of the restored distances in one patch of its block, to the nearest whole number, with halves up. Cells with no return don't count.
-- The patch is the block's nearest return, and all that it reaches within the block by edges that aren't jumps. So a block with a jump shows its nearest surface. Of returns that are equally near, the first in reading order is taken.
+- The patch is the block's nearest return, and all that it reaches within the block by edges that aren't jumps. So a block with a jump shows its nearest surface, even if that's one stray return. Of returns that are equally near, the first in reading order is taken.
 - The file marks no jumps across a corner. If no edge in the block joins two returns, the one in the opposite corner is in the patch too, unless their true distances could be a jump apart.
 - If the mean could be in the middle half of a jump that's marked within the block, as where a ledge tapers into the wall, the cell shows the nearest return alone.
 - A row is ready as soon as both its rows have come. A last row with no partner is ready once the file's end has been read, even if stray bytes follow it.
-- It reads files with strips or without, in chunks of any size. A damaged or unfinished file fails as in ordinary reading, after the rows that were ready. `finish` treats preview rows that weren't taken as `Decoder.finish` treats rows.
+- It reads files with strips or without, in chunks of any size. A damaged or unfinished file fails as in ordinary reading, after the rows that were ready. `finish` treats preview rows that weren't taken as `Decoder.finish` treats rows, so it may succeed while it discards them.

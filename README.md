@@ -132,7 +132,7 @@ fn main() {
 }
 ```
 
-That prints `[1003, 1011]`. Each cell is the mean of the returns in a block of 2 rows and 2 columns. But the mean of a ledge and the wall would be a point in the air, so a block with a jump, like the second here, shows only its nearest surface. [NOTES.md](NOTES.md) has the details. If the sweep has an odd number of rows, the last comes once the file's end has been pushed, so take it before `finish`.
+That prints `[1003, 1011]`. Each cell is the mean of the returns in a block of 2 rows and 2 columns. But the mean of a ledge and the wall would be a point in the air, so a block with a jump, like the second here, shows only its nearest surface, even if that's one stray return. [NOTES.md](NOTES.md) has the details. If the sweep has an odd number of rows, the last comes once the file's end has been pushed, so take it before `finish`, which would discard it and still succeed.
 
 ## The demo and the benchmark
 

@@ -70,6 +70,10 @@ test "no point is shown between a ledge and the wall, even at a strip's edge" {
   expect_preview(file, [[1002, 1001, 1000]])
 }
 
+test "one stray return is shown in front of the wall" {
+  expect_preview(encode(exact(2), [5000, 5002, 300, 5004]), [[300]])
+}
+
 test "a jump that rounding has hidden still isn't averaged" {
   settings = Settings { ..exact(2), tolerance: Allowance { fixed: 2 } }
   expect decode(encode(settings, [996, 1047])).distances == [998, 1048]
