@@ -111,6 +111,7 @@ proof fn nearest_keeps_the_rules(block: Block, scanned: [u32; 4], jump: Allowanc
   prove every a in 0..4 {
     every b in 0..4 { not is_in_gap(shown, scanned[a], scanned[b], jump) }
   } by {
+    // No ledge is in front of the nearest return, so it can't be in the gap behind one.
     nearest_is_clear(block, scanned, jump, nearest, a, b)
   }
 }
