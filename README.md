@@ -161,7 +161,7 @@ For salvage ([salvage.stet](salvage.stet)):
 - Two losses never come one after the other, and a loss is only reported once a later row or the file's end has been found.
 - Each row that it gives is exactly what ordinary reading gives for that number, so long as it has the sweep's own settings and has picked out the right bytes for each row. That it gets those right, and gives every row that could be saved, is only tested.
 - If it can read the settings from a first chunk that begins with `CAVE`, any other four bytes there give the same answers. If it can't, other letters give no settings, row or loss either. That this holds when the settings come in several chunks is only tested.
-- Whatever size a row claims, the search for rows ([coder/finder.stet](coder/finder.stet)) never waits for more with as many unread bytes as the largest row takes, which is 28 for each column and 22 more. That it lets go of the bytes it has read is only tested.
+- Whatever size a row claims, the search for rows ([coder/finder.stet](coder/finder.stet)) has less than one largest row unread whenever it waits for more. That's 28 bytes for each column, plus 22. That salvage lets go of the bytes it has read is only tested.
 
 For a preview ([preview.stet](preview.stet)), if it's given what an `Encoder` returned, in chunks of any size:
 - `next_row` never fails before `finish` is called. It returns a row of half the width for each two rows, in order, and all of them once the whole file has been pushed. `finish` succeeds exactly if it has been.
