@@ -100,7 +100,7 @@ pub fn is_refused_when_cut(settings: Settings, scanned: [u32], size: Size) -> Bo
   false
 }
 
-// Rule 13. If the settings can be read after `CAVE`, any other four bytes get the same first
+// Rule 12. If the settings can be read after `CAVE`, any other four bytes get the same first
 // answer, and leave the salvager in the same state. So every later answer is the same too.
 pub fn ignores_letters(
   letters: [u8; 4],

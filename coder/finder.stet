@@ -65,7 +65,7 @@ pub fn RowFinder.next(edit self, settings: Settings) -> FoundRow? {
   claim @has_moved_on(old self, settings, result)
   claim if old @row_count is not none { result is none and @row_count == old @row_count }
 
-  // Rule 14. Whatever size a frame claims, it waits with no more than a row can take, which is 28
+  // Rule 7. Whatever size a frame claims, it waits with no more than a row can take, which is 28
   // bytes for each cell, 8 for the states and 14 for the frame.
   claim if result is none and @row_count is none {
     @used == @buffer.size

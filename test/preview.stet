@@ -1,4 +1,4 @@
-// Rule 12 at full size: short sweeps and tall ones are previewed within the same memory. Keeping
+// Rule 7 at full size: short sweeps and tall ones are previewed within the same memory. Keeping
 // one byte for each row would go over the first limit, and a bit for each cell the second. Then it
 // previews the widest sweep that the format allows.
 

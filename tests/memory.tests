@@ -1,4 +1,4 @@
-// Rules 7 and 14. The limit counts all that the encoder and the readers hold, in whatever field.
+// Rule 7. The limit counts all that the encoder and the readers hold, in whatever field.
 // test/memory.stet has far taller sweeps, which show a slower leak.
 
 import cavescan { DecodeError, Decoder, Encoder, Salvager, Settings }
