@@ -47,3 +47,27 @@ test "a wrong version isn't guessed, though supplied settings stand in for it" {
   expect salvaged(file) fails DecodeError.unknown_version(3)
   expect salvaged(file, striped) == Report { pieces: rows(0, 5), row_count: 6 }
 }
+
+test "a failure to read the settings is final, even if a good copy follows" {
+  var file = encode(striped, scanned), salvager = Salvager()
+  (flip, error) = each<(u8, DecodeError)>((0, :damaged(5)), (1, :not_a_sweep))
+  file[0] ^= flip
+  file[8] ^= 1
+  salvager.push(file)
+  expect salvager.next() fails error
+
+  salvager.push(encode(striped, scanned))
+  expect salvager.next() fails error
+  expect salvager.settings() is none
+  expect salvager.finish() fails error
+  expect "{DecodeError.not_a_sweep}" == "this isn't a coded sweep"
+}
+
+test "a file that stops among its letters is cut short, unless they're wrong" {
+  (letters, error) =
+    each<(Text, DecodeError)>(("CA", :truncated), ("CAVE", :truncated), ("CX", :not_a_sweep))
+  var salvager = Salvager()
+  salvager.push(letters)
+  expect salvager.next() is none
+  expect salvager.finish() fails error
+}

@@ -2,6 +2,7 @@
 
 import cavescan { Allowance, Area, DecodeError, Previewer, Settings, decode, encode }
 import ./cards { Preview, parts_of, preview }
+import ./pillar
 import ./scenes { with_strips }
 
 fn exact(columns: Int) -> Settings {
@@ -120,4 +121,30 @@ test "finish checks the rows that weren't taken, and a lone last row counts as o
   expect previewer.finish() succeeds
   expect previewer.finish() succeeds
   expect previewer.next_row() fails :rows_discarded
+}
+
+test "finish keeps a row that still waits for its partner" {
+  parts = parts_of(pillar.striped, pillar.scanned)
+  var previewer = Previewer()
+  previewer.push(parts[0])
+  expect previewer.finish() fails :truncated
+  expect "{DecodeError.truncated}" == "the sweep is cut short"
+
+  previewer.push(parts[1..].flatten())
+  for mean in [u32(1001), 1003, 1005] { expect previewer.next_row() == [mean] }
+  expect previewer.next_row() is none
+  expect previewer.finish() succeeds
+}
+
+test "after finish has discarded a preview's row, the rest of the file can still be checked" {
+  parts = parts_of(pillar.striped, pillar.scanned)
+  var previewer = Previewer()
+  previewer.push(parts[..2].flatten())
+  expect previewer.finish() fails :truncated
+
+  previewer.push(parts[2..].flatten())
+  expect previewer.next_row() fails :rows_discarded
+  expect previewer.finish() succeeds
+  expect previewer.next_row() fails :rows_discarded
+  expect "{DecodeError.rows_discarded}" == "finish has discarded rows that next_row hadn't taken"
 }

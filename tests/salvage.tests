@@ -6,6 +6,7 @@ import cavescan {
 }
 import codec
 import ./cards { Report, lost, parts_of, rows_of, salvage, salvaged }
+import ./pillar
 import ./scenes { with_strips }
 
 const a = Settings {
@@ -129,6 +130,11 @@ test "a loss at the end is reported only if the end can be read" {
   parts = with_row_zeroed(a, 7)
   expect salvaged(parts.flatten()) == Report { pieces: rows(0, 6) + lost(7, 1), row_count: 8 }
   expect salvaged(parts[..8].flatten()) == Report { pieces: rows(0, 6), row_count: none }
+}
+
+test "a file without strips that lacks its last bytes gives every row, and no count" {
+  card = parts_of(pillar.no_strips, pillar.scanned)[..6].flatten()
+  expect salvaged(card) == Report { pieces: pillar.rows(0, 5), row_count: none }
 }
 
 test "a strip's mark with no row after it reports no loss" {

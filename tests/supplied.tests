@@ -1,6 +1,6 @@
 // Supplied settings find a sweep only if they're exactly those that it was written with.
 
-import cavescan { Allowance, Area, Settings, encode }
+import cavescan { Allowance, Area, Salvager, Settings, encode }
 import ./cards { Report, salvaged }
 import ./pillar { rows, scanned, striped }
 import ./scenes { with_strips }
@@ -34,4 +34,11 @@ test "settings that differ in any way find nothing, even if they'd restore the s
   )
 
   expect salvaged(encode(dug, scanned), other) == Report { pieces: [], row_count: none }
+}
+
+test "supplied settings are known before any byte is pushed" {
+  var salvager = Salvager(striped)
+  expect salvager.settings() is some(settings) and settings == striped
+  expect salvager.next() is none
+  expect salvager.finish() is none
 }
