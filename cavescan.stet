@@ -14,9 +14,10 @@ part preview, salvage, proofs/previews, proofs/salvages, proofs/sweeps
 
 import system
 import ./coder/blocks { Point, TrueRows, distances_of, halve, stand_for }
+import ./coder/file_reader { FileReader }
 import ./coder/finder { FoundRow, RowFinder }
-import ./coder/frames { FrameReader, FrameWriter, Remainder, checksum_after, file_bytes, magic }
-import ./coder/header { can_start_header, header_bytes, header_of, read_header, version_of }
+import ./coder/frames { FrameWriter, Remainder, checksum_after, file_bytes, magic }
+import ./coder/header { header_bytes, header_of, version_of }
 import ./coder/jumps
 import ./coder/marks { end_bytes, end_of, mark_bytes, mark_of, tag_for, tag_of }
 import ./coder/rounding { rounded }
@@ -117,23 +118,22 @@ pub fn Encoder.finish(take self) -> List<u8> {
 
 // Push the file in chunks of any size, and after each, take rows until there are none.
 pub type Decoder {
-  frames: FrameReader,
-  rows: RowDecoder?,
-  tag: u64?,
-  stage: Stage,
-  header_checked: Size,
-  has_discarded_rows: Bool,
+  file: FileReader,
+  rows: RowDecoder? = none,
+  tag: u64? = none,
+  stage: Stage = :reading,
+  has_discarded_rows: Bool = false,
 }
   claim every pub method {
     if (old self).refuses_rows() { @refuses_rows() }
   }
   // A failure is final, and no byte that comes after it is kept.
   claim every pub method {
-    if old @stage is :failed(_) { @stage == old @stage and identical(@frames, old @frames) }
+    if old @file.failure is not none { identical(@file, old @file) }
   }
 
 // `marked` is between a strip's mark and its first row.
-type Stage = reading | marked | ended | failed(DecodeError)
+type Stage = reading | marked | ended
 
 pub fn Decoder.new() -> Decoder {
   claim every history: History {
@@ -142,14 +142,7 @@ pub fn Decoder.new() -> Decoder {
     }
   }
 
-  Decoder {
-    frames: FrameReader(),
-    rows: none,
-    tag: none,
-    stage: :reading,
-    header_checked: 0,
-    has_discarded_rows: false,
-  }
+  Decoder { file: FileReader() }
 }
 
 pub fn Decoder.push(edit self, bytes: [u8]) {
@@ -159,7 +152,7 @@ pub fn Decoder.push(edit self, bytes: [u8]) {
     }
   }
 
-  if @stage is not :failed(_) { @frames.push(bytes) }
+  @file.push(bytes)
 }
 
 // Returns none until `next_row` has read the header.
@@ -181,10 +174,10 @@ pub fn Decoder.next_row(edit self) -> Row? fails DecodeError {
   claim if (old self).refuses_rows() { fails }
   claim if fails { @refuses_rows() }
   claim if succeeds and result is not none {
-    @frames.unread().size < (old self).frames.unread().size
+    @file.frames.unread().size < (old self).file.frames.unread().size
   }
 
-  claim @frames.unread().size <= (old self).frames.unread().size
+  claim @file.frames.unread().size <= (old self).file.frames.unread().size
   claim if succeeds and result is some(row) {
     @rows is some(decoder)
       and decoder.next_number() > 0
@@ -193,12 +186,8 @@ pub fn Decoder.next_row(edit self) -> Row? fails DecodeError {
 
   claim terminates
 
-  if @stage is :failed(error) { fail error }
-  if @has_discarded_rows { fail :rows_discarded }
-  @read_row() catch error {
-    @stage = :failed(error)
-    fail error
-  }
+  if @has_discarded_rows { fail @file.failure else :rows_discarded }
+  @read_row()
 }
 
 // Fails unless the whole of one sweep has been pushed. Rows that weren't taken are checked and
@@ -222,7 +211,7 @@ pub fn Decoder.finish(edit self) fails DecodeError {
   var has_discarded_rows = replace(edit @has_discarded_rows, false)
   spec var taken = 0
   while @next_row() is not none {
-    decreases @frames.unread().size
+    decreases @file.frames.unread().size
     invariant every progress: Progress {
       if (old self).is_at(progress) { @is_at(Progress { ..progress, rows: progress.rows + taken }) }
     }
@@ -237,10 +226,7 @@ pub fn Decoder.finish(edit self) fails DecodeError {
 
 // Takes a decoder that has read all that it can, and fails unless that was the whole file.
 fn Decoder.check_end(edit self) fails DecodeError {
-  if @stage is :ended { return }
-  if not @frames.has_flipped_size() { fail :truncated }
-  @stage = :failed(:damaged(@frames.offset))
-  fail :damaged(@frames.offset)
+  if @stage is not :ended { fail @file.refuse_unfinished() }
 }
 
 fn Decoder.read_row(edit self) -> Row? fails DecodeError {
@@ -251,7 +237,7 @@ fn Decoder.read_row(edit self) -> Row? fails DecodeError {
   if @rows is none { @read_settings() }
   if @stage is :reading and @read_frame() is some(row) { return row }
   if @stage is :marked { return @read_frame() }
-  if @stage is :ended and @frames.has_unread_bytes() { fail :trailing_bytes(@frames.offset) }
+  if @stage is :ended { @file.check_nothing_follows() }
   none
 }
 
@@ -270,8 +256,8 @@ fn Decoder.read_frame(edit self) -> Row? fails DecodeError {
 
   edit decoder = @rows else return none
   number = decoder.next_number()
-  link = @frames.checksum
-  frame = try @frames.next(max_row_size(decoder.settings().columns))
+  link = @file.frames.checksum
+  frame = try @file.next_frame(max_row_size(decoder.settings().columns))
   if @stage is :reading {
     if frame.payload == end_of(@tag, number, link) {
       @stage = :ended
@@ -279,14 +265,17 @@ fn Decoder.read_frame(edit self) -> Row? fails DecodeError {
     }
 
     if @tag is some(tag) and decoder.settings().starts_strip(number) {
-      if frame.payload != mark_of(tag, :strip, number, link) { fail :damaged(frame.offset) }
+      if frame.payload != mark_of(tag, :strip, number, link) {
+        fail @file.refuse(:damaged(frame.offset))
+      }
+
       @stage = :marked
       return none
     }
   }
 
   @stage = :reading
-  decoder.decode(frame.payload) catch _ { fail :damaged(frame.offset) }
+  decoder.decode(frame.payload) catch _ { fail @file.refuse(:damaged(frame.offset)) }
 }
 
 // Makes the decoder for the rows, if the whole header has come.
@@ -299,19 +288,9 @@ fn Decoder.read_settings(edit self) fails DecodeError {
 
   claim if old @rows is none and @rows is some(decoder) { succeeds and decoder.next_number() == 0 }
 
-  frame = @frames.next(system.no_limit) else return @check_partial_header()
-  settings = read_header(frame.payload, @frames.version) catch _ { fail :damaged(frame.offset) }
+  settings = @file.read_settings() else return
   @tag = tag_of(settings)
   @rows = RowDecoder(settings)
-}
-
-// A header can have any size, so a damaged size could make the decoder hold the whole file while it
-// waits. But rows soon stop looking like areas. Looking only after each doubling keeps this linear.
-fn Decoder.check_partial_header(edit self) fails DecodeError {
-  partial = @frames.partial_payload()
-  if partial.is_empty() or partial.size < 2 * @header_checked { return }
-  if not can_start_header(partial, @frames.version) { fail :damaged(@frames.offset) }
-  @header_checked = partial.size
 }
 
 // A restored sweep. Its lists hold the rows one after another.
@@ -372,7 +351,7 @@ pub fn decode(bytes: [u8], max_cells: Size = system.default_decode_limit) -> Swe
   var decoder = Decoder(), distances = List<u32>(), cells = List<Cell>()
   decoder.push(bytes)
   while decoder.next_row() is some(row) {
-    decreases decoder.frames.unread().size
+    decreases decoder.file.frames.unread().size
 
     // Without this the proof needs the longer search, which `stet add` doesn't make.
     invariant distances.size == cells.size <= max_cells

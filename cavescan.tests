@@ -1,3 +1,5 @@
+import ./coder/frames { FrameReader }
+
 const trench = Settings {
   columns: 4,
   tolerance: Allowance { fixed: 2, ppm: 1000 },

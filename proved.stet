@@ -113,7 +113,7 @@ pub fn ignores_letters(
   var right = Salvager(none, first_row, rows), other = Salvager(none, first_row, rows)
   right.push(concat(["CAVE", rest]))
   other.push(concat([letters, rest]))
-  prove other.has_same_decoder(right)
+  prove other.has_same_reader(right)
   expected = right.next() catch _ { none }
   found = other.next() catch _ { return proof_only(right.settings() is none) }
   if right.settings() is none {

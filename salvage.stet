@@ -27,7 +27,6 @@ pub SalvageError is Shown {
 // it.
 pub unique type Salvager { source: Source, reported: Size, end: Size, ready: (Size, Row)? = none }
   claim if @ready is some((number, _)) { @reported <= number < @end }
-  claim if @source is :header(opening) { opening.decoder.rows is none }
   claim if @ready is some((number, row)) {
     @source is :rows(recovery) and recovery.finder.passed == number + 1 and every history: History {
       if recovery.has_found_only(history) { history.is_restored(number, row.distances, row.cells) }
@@ -143,44 +142,35 @@ pub fn Salvager.finish(take self) -> Size? fails DecodeError {
 
   while @next() is not none { decreases @end - @reported }
 
-  match take @source {
+  match edit @source {
+    :header(opening) => fail opening.failure_for(opening.file.refuse_unfinished())
     :rows(recovery) => recovery.finder.row_count
-    :header(unread) => {
-      var opening = unread
-      opening.decoder.finish() catch error { fail opening.failure_for(error) }
-      panic("a sweep can't end before its header")
-    }
   }
 }
 
 fn Salvager.read_settings(edit self) fails DecodeError {
   :header(opening) = edit @source else return
-  if opening.decoder.stage is :failed(error) { fail opening.failure_for(error) }
-  opening.decoder.read_settings() catch error {
-    opening.decoder.stage = :failed(error)
-    fail opening.failure_for(error)
-  }
+  settings =
+    (opening.file.read_settings() catch error { fail opening.failure_for(error) }) else return
 
-  rows = opening.decoder.rows.take() else return
-  finder = RowFinder.after_header(rows.settings(), opening.decoder.frames)
-  @source = :rows(Recovery { finder, decoder: rows })
+  finder = RowFinder.after_header(settings, opening.file.frames)
+  @source = :rows(Recovery { finder, decoder: RowDecoder(settings) })
 }
 
-// The version and the settings are read just as a `Decoder` reads them. It's given the right
-// letters in place of the file's first bytes, since the header's checksum shows whether this is a
-// sweep.
-type Opening { letters: List<u8>, decoder: Decoder } where letters.size <= magic.size
+// Reads the version and the settings. `letters` are the first bytes that were pushed, and `file` is
+// given the right ones in their place, since the header's checksum shows whether this is a sweep.
+type Opening { letters: List<u8>, file: FileReader } where letters.size <= magic.size
 
 fn Opening.new() -> Opening {
-  var decoder = Decoder()
-  decoder.push(magic)
-  Opening { letters: [], decoder }
+  var file = FileReader()
+  file.push(magic)
+  Opening { letters: [], file }
 }
 
 fn Opening.push(edit self, bytes: [u8]) {
   letters = bytes.first_items(magic.size - @letters.size)
   @letters.extend(letters)
-  @decoder.push(bytes[letters.size..])
+  @file.push(bytes[letters.size..])
 }
 
 // With neither the right letters nor settings, nothing says that the bytes were ever a sweep.

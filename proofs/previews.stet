@@ -83,4 +83,6 @@ spec fn Previewer.has_answered(self, before: Progress, answer: List<u32>?) -> Bo
 }
 
 // This gets smaller with each row that's returned.
-spec fn Previewer.work_left(self) -> Int { @decoder.frames.unread().size + Int(@upper is not none) }
+spec fn Previewer.work_left(self) -> Int {
+  @decoder.file.frames.unread().size + Int(@upper is not none)
+}

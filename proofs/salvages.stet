@@ -31,8 +31,6 @@ spec fn Salvager.is_past_a_loss(self) -> Bool {
 }
 
 // Whether both have yet to read the header, and will read it from the same bytes.
-internal spec fn Salvager.has_same_decoder(self, other: Salvager) -> Bool {
-  @source is :header(mine)
-    and other.source is :header(theirs)
-    and identical(mine.decoder, theirs.decoder)
+internal spec fn Salvager.has_same_reader(self, other: Salvager) -> Bool {
+  @source is :header(mine) and other.source is :header(theirs) and identical(mine.file, theirs.file)
 }

@@ -73,7 +73,7 @@ spec fn Progress.remainder(self, payloads: [List<u8>]) -> Remainder {
 // Whether the decoder has read that much of the file, and holds the rest of what was pushed.
 spec fn Decoder.is_at(self, progress: Progress) -> Bool {
   Progress { history, rows, to_come } = progress
-  if @has_discarded_rows { return false }
+  if @refuses_rows() { return false }
   if not history.is_valid() or header_bytes(history.settings).size > system.no_limit {
     return false
   }
@@ -81,29 +81,28 @@ spec fn Decoder.is_at(self, progress: Progress) -> Bool {
   decoder = @rows
     else return @stage is :reading
       and rows == 0
-      and @frames.checksum == 0
-      and @frames.awaits(progress.remainder(payloads_of(history.settings, row_bytes(history))))
+      and @file.frames.checksum == 0
+      and @file.frames.awaits(progress.remainder(payloads_of(history.settings, row_bytes(history))))
 
   decoder.is_before(history, rows) and @tag == tag_for(history.settings) and match @stage {
     :reading | :marked => (@stage is :reading or rows < history.rows.size)
-      and @frames.awaits(
+      and @file.frames.awaits(
         progress.remainder(
           payloads_from(
             history.settings,
             row_bytes(history)[rows..],
             rows,
-            @frames.checksum,
+            @file.frames.checksum,
             @stage is :marked,
           )
         )
       )
-    :ended => rows == history.rows.size and @frames.unread().is_empty() and to_come.is_empty()
-    :failed(_) => false
+    :ended => rows == history.rows.size and @file.frames.unread().is_empty() and to_come.is_empty()
   }
 }
 
 // Whether `next_row` will fail from now on.
-spec fn Decoder.refuses_rows(self) -> Bool { @stage is :failed(_) or @has_discarded_rows }
+spec fn Decoder.refuses_rows(self) -> Bool { @file.failure is not none or @has_discarded_rows }
 
 // What `next_row` has to do: return the next row within the rules, or else wait for bytes that are
 // still to come, or else be at the end.
