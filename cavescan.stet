@@ -168,7 +168,9 @@ pub fn Decoder.settings(self) -> read Settings? {
 // checksum has matched. Once the file is found to be bad, every later call fails in the same way.
 pub fn Decoder.next_row(edit self) -> Row? fails DecodeError {
   claim every progress: Progress {
-    if (old self).is_at(progress) { succeeds and @has_answered(progress, result) }
+    if (old self).is_at(progress) {
+      succeeds and not @refuses_rows() and @has_answered(progress, result)
+    }
   }
 
   claim if (old self).refuses_rows() { fails }
@@ -195,7 +197,7 @@ pub fn Decoder.next_row(edit self) -> Row? fails DecodeError {
 // sweep.
 pub fn Decoder.finish(edit self) fails DecodeError {
   claim every progress: Progress {
-    if (old self).is_at(progress) {
+    if (old self).has_read(progress) {
       succeeds == progress.to_come.is_empty() and (fails or @settings() is not none)
     }
   }
@@ -207,31 +209,53 @@ pub fn Decoder.finish(edit self) fails DecodeError {
 
   claim terminates
 
-  // The flag is off during the loop, since it only keeps rows from the caller.
-  var has_discarded_rows = replace(edit @has_discarded_rows, false)
   spec var taken = 0
-  while @next_row() is not none {
+  while @read_row() is not none {
     decreases @file.frames.unread().size
     invariant every progress: Progress {
-      if (old self).is_at(progress) { @is_at(Progress { ..progress, rows: progress.rows + taken }) }
+      if (old self).has_read(progress) {
+        @has_read(Progress { ..progress, rows: progress.rows + taken })
+      }
     }
 
-    has_discarded_rows = true
+    @note_discarded_row()
     spec taken += 1
   }
 
-  @has_discarded_rows = has_discarded_rows
-  @check_end()
+  if not @has_ended() { fail @file.refuse_unfinished() }
 }
 
-// Takes a decoder that has read all that it can, and fails unless that was the whole file.
-fn Decoder.check_end(edit self) fails DecodeError {
-  if @stage is not :ended { fail @file.refuse_unfinished() }
+// The caller has missed a row, so `next_row` gives it no later one.
+fn Decoder.note_discarded_row(edit self) { @has_discarded_rows = true }
+
+// Whether the file's last frame has been read.
+fn Decoder.has_ended(self) -> Bool { @stage is :ended }
+
+// Like `next_row`, but each cell comes with what its true distance can have been, for a preview.
+fn Decoder.next_points(edit self) -> List<Point>? fails DecodeError {
+  claim every progress: Progress {
+    if (old self).is_at(progress) {
+      succeeds
+        and if result is some(points) {
+          has_points(progress.history, progress.rows, points)
+            and @is_at(Progress { ..progress, rows: progress.rows + 1 })
+        } else {
+          not @refuses_rows() and @has_answered(progress, none)
+        }
+    }
+  }
+
+  row = try @next_row()
+  rows = @rows else panic("a row can't come before its header")
+  bounds = rows.bounds(row.distances)
+  List.filled_by(bounds.size, x => {
+    Point { distance: row.distances[x], bounds: bounds[x], cell: row.cells[x] }
+  })
 }
 
 fn Decoder.read_row(edit self) -> Row? fails DecodeError {
   claim every progress: Progress {
-    if (old self).is_at(progress) { succeeds and @has_answered(progress, result) }
+    if (old self).has_read(progress) { succeeds and @has_answered(progress, result) }
   }
 
   if @rows is none { @read_settings() }
@@ -244,10 +268,10 @@ fn Decoder.read_row(edit self) -> Row? fails DecodeError {
 // Reads a row, a strip's mark or the end, if the whole of its frame has come.
 fn Decoder.read_frame(edit self) -> Row? fails DecodeError {
   claim every progress: Progress {
-    if (old self).is_at(progress) and old @rows is not none and old @stage is not :ended {
+    if (old self).has_read(progress) and old @rows is not none and old @stage is not :ended {
       succeeds
         and if old @stage is :reading and @stage is :marked {
-          result is none and @is_at(progress)
+          result is none and @has_read(progress)
         } else {
           @has_answered(progress, result)
         }
@@ -281,8 +305,8 @@ fn Decoder.read_frame(edit self) -> Row? fails DecodeError {
 // Makes the decoder for the rows, if the whole header has come.
 fn Decoder.read_settings(edit self) fails DecodeError {
   claim every progress: Progress {
-    if (old self).is_at(progress) and old @rows is none {
-      succeeds and @is_at(progress) and (@rows is not none or not progress.to_come.is_empty())
+    if (old self).has_read(progress) and old @rows is none {
+      succeeds and @has_read(progress) and (@rows is not none or not progress.to_come.is_empty())
     }
   }
 

@@ -48,7 +48,7 @@ pub fn Previewer.next_row(edit self) -> List<u32>? fails DecodeError {
   }
 
   if lower is some(points) { return @halve_with(points) }
-  if @decoder.stage is :ended { @halve_with([]) } else { none }
+  if @decoder.has_ended() { @halve_with([]) } else { none }
 }
 
 // Fails unless the whole of one sweep has been pushed. Rows that weren't taken are discarded, as by
@@ -60,21 +60,10 @@ pub fn Previewer.finish(edit self) fails DecodeError {
 
   claim terminates
 
-  // The flag is off during the loop, since it only keeps rows from the caller.
-  var has_discarded_rows = replace(edit @decoder.has_discarded_rows, false)
-  spec var taken = 0
-  while @next_row() is not none {
-    decreases @work_left()
-    invariant every progress: Progress {
-      if (old self).is_at(progress) { @is_at(progress.after_preview_rows(taken)) }
-    }
-
-    has_discarded_rows = true
-    spec taken += 1
-  }
-
-  @decoder.has_discarded_rows = has_discarded_rows
-  @decoder.check_end()
+  // Once one preview row is lost, so are all the rest, and the decoder can discard them unhalved.
+  untaken = @next_row() catch :rows_discarded { none }
+  if untaken is not none { @decoder.note_discarded_row() }
+  @decoder.finish()
 }
 
 // Returns none if no row is waiting.
@@ -101,25 +90,4 @@ fn Previewer.halve_with(edit self, lower: [Point]) -> List<u32>? {
   }
 
   row
-}
-
-fn Decoder.next_points(edit self) -> List<Point>? fails DecodeError {
-  claim every progress: Progress {
-    if (old self).is_at(progress) {
-      succeeds
-        and if result is some(points) {
-          has_points(progress.history, progress.rows, points)
-            and @is_at(Progress { ..progress, rows: progress.rows + 1 })
-        } else {
-          @has_answered(progress, none)
-        }
-    }
-  }
-
-  row = try @next_row()
-  rows = @rows else panic("a row can't come before its header")
-  bounds = rows.bounds(row.distances)
-  List.filled_by(bounds.size, x => {
-    Point { distance: row.distances[x], bounds: bounds[x], cell: row.cells[x] }
-  })
 }

@@ -60,8 +60,8 @@ spec fn Progress.after_preview_rows(self, count: Int) -> Progress {
 
 // Whether the preview has been given for that many of the sweep's rows, and no more.
 spec fn Previewer.is_at(self, progress: Progress) -> Bool {
-  points = @upper
-    else return @decoder.is_at(progress) and (progress.rows % 2 == 0 or @decoder.stage is :ended)
+  points =
+    @upper else return @decoder.is_at(progress) and (progress.rows % 2 == 0 or @decoder.has_ended())
 
   progress.rows % 2 == 0
     and has_points(progress.history, progress.rows, points)
@@ -77,7 +77,7 @@ spec fn Previewer.has_answered(self, before: Progress, answer: List<u32>?) -> Bo
       and @is_at(before.after_preview_rows(1))
   } else {
     @is_at(before)
-      and (@decoder.stage is :ended) == before.to_come.is_empty()
+      and @decoder.has_ended() == before.to_come.is_empty()
       and (before.rows == before.history.rows.size or not before.to_come.is_empty())
   }
 }

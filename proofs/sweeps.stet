@@ -63,7 +63,7 @@ spec fn is_readable(history: History) -> Bool {
   history.is_valid() and file_of(history).size <= system.no_limit
 }
 
-// How far a decoder has got in an encoder's file: the rows it has returned, and what isn't pushed.
+// How far a decoder has got in an encoder's file: the rows it has read, and what isn't pushed.
 spec data Progress { history: History, rows: Int, to_come: List<u8> }
 
 spec fn Progress.remainder(self, payloads: [List<u8>]) -> Remainder {
@@ -71,9 +71,9 @@ spec fn Progress.remainder(self, payloads: [List<u8>]) -> Remainder {
 }
 
 // Whether the decoder has read that much of the file, and holds the rest of what was pushed.
-spec fn Decoder.is_at(self, progress: Progress) -> Bool {
+spec fn Decoder.has_read(self, progress: Progress) -> Bool {
   Progress { history, rows, to_come } = progress
-  if @refuses_rows() { return false }
+  if @file.failure is not none { return false }
   if not history.is_valid() or header_bytes(history.settings).size > system.no_limit {
     return false
   }
@@ -101,6 +101,11 @@ spec fn Decoder.is_at(self, progress: Progress) -> Bool {
   }
 }
 
+// Whether the caller has also been given each of those rows.
+spec fn Decoder.is_at(self, progress: Progress) -> Bool {
+  @has_read(progress) and not @has_discarded_rows
+}
+
 // Whether `next_row` will fail from now on.
 spec fn Decoder.refuses_rows(self) -> Bool { @file.failure is not none or @has_discarded_rows }
 
@@ -109,9 +114,9 @@ spec fn Decoder.refuses_rows(self) -> Bool { @file.failure is not none or @has_d
 spec fn Decoder.has_answered(self, before: Progress, answer: Row?) -> Bool {
   if answer is some(row) {
     before.history.is_restored(before.rows, row.distances, row.cells)
-      and @is_at(Progress { ..before, rows: before.rows + 1 })
+      and @has_read(Progress { ..before, rows: before.rows + 1 })
   } else {
-    @is_at(before) and (@stage is :ended) == before.to_come.is_empty()
+    @has_read(before) and @has_ended() == before.to_come.is_empty()
   }
 }
 
