@@ -212,6 +212,7 @@ pub fn Decoder.finish(edit self) fails DecodeError {
   spec var taken = 0
   while @read_row() is not none {
     decreases @file.frames.unread().size
+    invariant @has_discarded_rows == (old @has_discarded_rows or taken > 0)
     invariant every progress: Progress {
       if (old self).has_read(progress) {
         @has_read(Progress { ..progress, rows: progress.rows + taken })
@@ -253,39 +254,59 @@ fn Decoder.next_points(edit self) -> List<Point>? fails DecodeError {
   })
 }
 
+// Reads frames until one holds a row, whether or not the caller may be given it.
 fn Decoder.read_row(edit self) -> Row? fails DecodeError {
   claim every progress: Progress {
     if (old self).has_read(progress) { succeeds and @has_answered(progress, result) }
   }
 
-  if @rows is none { @read_settings() }
-  if @stage is :reading and @read_frame() is some(row) { return row }
-  if @stage is :marked { return @read_frame() }
-  if @stage is :ended { @file.check_nothing_follows() }
-  none
-}
+  claim @file.frames.unread().size <= (old self).file.frames.unread().size
+  claim if succeeds and result is not none {
+    @file.frames.unread().size < (old self).file.frames.unread().size
+  }
 
-// Reads a row, a strip's mark or the end, if the whole of its frame has come.
-fn Decoder.read_frame(edit self) -> Row? fails DecodeError {
-  claim every progress: Progress {
-    if (old self).has_read(progress) and old @rows is not none and old @stage is not :ended {
-      succeeds
-        and if old @stage is :reading and @stage is :marked {
-          result is none and @has_read(progress)
-        } else {
-          @has_answered(progress, result)
-        }
+  if @rows is none { @read_settings() }
+  while not @has_ended() {
+    decreases @file.frames.unread().size
+    invariant every progress: Progress {
+      if (old self).has_read(progress) {
+        @has_read(progress) and (@rows is not none or not progress.to_come.is_empty())
+      }
+    }
+
+    match @read_frame() {
+      :row(row) => return row
+      :too_few_bytes => return none
+      :strip_mark | :end => continue
     }
   }
 
-  edit decoder = @rows else return none
+  @file.check_nothing_follows()
+  none
+}
+
+// What came of trying to read a frame.
+type Reading = row(Row) | strip_mark | end | too_few_bytes
+
+fn Decoder.read_frame(edit self) -> Reading fails DecodeError {
+  claim every progress: Progress {
+    if (old self).has_read(progress) and old @rows is not none and not (old self).has_ended() {
+      succeeds and match result {
+        :row(row) => @has_answered(progress, row)
+        :too_few_bytes => @has_answered(progress, none)
+        :strip_mark | :end => @has_read(progress)
+      }
+    }
+  }
+
+  edit decoder = @rows else return :too_few_bytes
   number = decoder.next_number()
   link = @file.frames.checksum
-  frame = try @file.next_frame(max_row_size(decoder.settings().columns))
+  frame = @file.next_frame(max_row_size(decoder.settings().columns)) else return :too_few_bytes
   if @stage is :reading {
     if frame.payload == end_of(@tag, number, link) {
       @stage = :ended
-      return none
+      return :end
     }
 
     if @tag is some(tag) and decoder.settings().starts_strip(number) {
@@ -294,12 +315,13 @@ fn Decoder.read_frame(edit self) -> Row? fails DecodeError {
       }
 
       @stage = :marked
-      return none
+      return :strip_mark
     }
   }
 
   @stage = :reading
-  decoder.decode(frame.payload) catch _ { fail @file.refuse(:damaged(frame.offset)) }
+  row = decoder.decode(frame.payload) catch _ { fail @file.refuse(:damaged(frame.offset)) }
+  :row(row)
 }
 
 // Makes the decoder for the rows, if the whole header has come.
