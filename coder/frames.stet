@@ -123,11 +123,12 @@ pub fn FrameWriter.take_ready(edit self) -> List<u8> {
 
 // ## Reading
 
-// `buffer[used..]` hasn't been read, and starts `offset` bytes into the file. `version` is the
+// `buffer[used..]` hasn't been read, and `offset` counts the bytes that have. `version` is the
 // file's once the signature has been read.
 pub type FrameReader {
   buffer: List<u8>,
   used: Size,
+  needs_signature: Bool,
   pub readonly offset: Int,
   pub readonly checksum: u32,
   pub readonly version: Version = 1,
@@ -140,20 +141,22 @@ pub spec fn FrameReader.unread(self) -> List<u8> { @buffer[@used..] }
 pub spec data Remainder { version: Version, payloads: List<List<u8>>, to_come: List<u8> }
 
 pub spec fn FrameReader.awaits(self, rest: Remainder) -> Bool {
-  start: List<u8> = if @offset == 0 { signature(rest.version) } else { [] }
-  (@offset == 0 or @version == rest.version)
+  start: List<u8> = if @needs_signature { signature(rest.version) } else { [] }
+  (@needs_signature or @version == rest.version)
     and @unread() + rest.to_come == start + frames_bytes(@checksum, rest.payloads)
 }
 
+// Reads a file from its start.
 pub fn FrameReader.new() -> FrameReader {
   claim result.unread().is_empty() and result.offset == 0 and result.checksum == 0
+  claim result.needs_signature
 
-  FrameReader { buffer: [], used: 0, offset: 0, checksum: 0 }
+  FrameReader { buffer: [], used: 0, needs_signature: true, offset: 0, checksum: 0 }
 }
 
-// Reads the frames that follow one with this checksum. Its offsets aren't those of the file.
+// Reads the frames that follow one with this checksum. Its offsets count from there.
 pub fn FrameReader.after(checksum: u32) -> FrameReader {
-  FrameReader { buffer: [], used: 0, offset: signature_size, checksum }
+  FrameReader { buffer: [], used: 0, needs_signature: false, offset: 0, checksum }
 }
 
 pub fn FrameReader.push(edit self, bytes: [u8]) {
@@ -184,7 +187,7 @@ pub fn FrameReader.next(edit self, max_size: Int) -> Frame? fails DecodeError {
       succeeds
         and if result is some(frame) {
           frame.payload == payload
-            and @offset > 0
+            and not @needs_signature
             and @checksum == checksum_after(old @checksum, payload)
             and @awaits(Remainder { ..rest, payloads: rest.payloads[1..] })
         } else {
@@ -193,13 +196,14 @@ pub fn FrameReader.next(edit self, max_size: Int) -> Frame? fails DecodeError {
     }
   }
 
-  if @offset == 0 {
+  if @needs_signature {
     @version = try read_signature(@buffer[@used..])
+    @needs_signature = false
     @skip(signature_size)
   }
 
   prove every rest: Remainder {
-    if (old self).awaits(rest) { @offset > 0 and @awaits(rest) }
+    if (old self).awaits(rest) { not @needs_signature and @awaits(rest) }
   }
 
   @read_frame(max_size)
@@ -208,7 +212,7 @@ pub fn FrameReader.next(edit self, max_size: Int) -> Frame? fails DecodeError {
 proof fn first_frame_agrees(reader: FrameReader, rest: Remainder) {
   about reader.awaits(rest)
 
-  require reader.offset > 0, reader.awaits(rest), not rest.payloads.is_empty()
+  require not reader.needs_signature, reader.awaits(rest), not rest.payloads.is_empty()
 
   claim agrees(reader.unread(), 0, frame_bytes(reader.checksum, rest.payloads[0]))
 }
@@ -268,7 +272,7 @@ pub fn FrameReader.partial_payload(self) -> [u8] {
   }
 
   unread = @buffer[@used..]
-  if @offset == 0 { return unread[..0] }
+  if @needs_signature { return unread[..0] }
   var start = 0
   size = leb128.read(unread, edit start) else return unread[..0]
   unread[start..start + Int(min(size, u64(unread.size - start)))]
@@ -278,7 +282,7 @@ pub fn FrameReader.partial_payload(self) -> [u8] {
 // this asks whether flipping one bit of the size would give a frame with the right checksum.
 pub fn FrameReader.has_flipped_size(self) -> Bool {
   unread = @buffer[@used..]
-  var trial = FrameReader { buffer: unread, used: 0, offset: @offset, checksum: @checksum }
+  var trial = FrameReader { ..self, buffer: unread, used: 0 }
   for at, byte in unread.first_items(leb128.max_size) {
     for bit in 0..8 {
       trial.buffer[at] = byte ^ (u8(1) << bit)

@@ -27,6 +27,13 @@ test "a frame that's lost, repeated or moved is noticed" {
   expect payloads_in(concat([start, second, second])) fails :damaged(17)
 }
 
+test "a reader can start after any frame, with no signature" {
+  file = file_of([[1], [2]])
+  var reader = FrameReader.after(file.load_le32(7))
+  reader.push(file[11..])
+  expect reader.next(1) == Frame { offset: 0, payload: [2] }
+}
+
 test "another kind of file is refused at once" {
   expect payloads_in("P") fails :not_a_sweep
   expect payloads_in(concat(["CAVE", [3]])) fails :unknown_version(3)
