@@ -98,7 +98,8 @@ spec fn RowFinder.has_moved_on(
       or row.number > before.passed and settings.starts_strip(row.number))
 }
 
-// Gives the trail all the bytes before the next mark's last, or else moves on to that mark.
+// Gives the trail all the bytes before the next mark's last, or else moves on to that mark. So the
+// trail never gets a whole mark to take for a row, but does get a frame that overlaps one.
 fn RowFinder.look_further(edit self) {
   require @used < @buffer.size
 
@@ -126,7 +127,8 @@ fn RowFinder.move_to(edit self, mark: Mark) {
   }
 }
 
-// Returns the trail's next row that's of use, if it has the bytes for one.
+// Returns the trail's next new row. If it only needs more bytes, the trail is kept. Each `break`
+// drops it, and then nothing more is found until the next mark.
 fn RowFinder.follow_trail(edit self, settings: Settings) -> FoundRow? {
   proved require @row_count is none
   claim @has_moved_on(old self, settings, result)
@@ -137,12 +139,23 @@ fn RowFinder.follow_trail(edit self, settings: Settings) -> FoundRow? {
 
     number = trail.number
     link = trail.frames.checksum
+
+    // After a bad frame, nothing says where the next one starts.
     frame = try (trail.frames.next(max_row_size(settings.columns)) catch _ { break })
 
     // Only a forged mark leads to the last number that there is.
     trail.number = Size.of(number + 1) else break
+
+    // Salvage never goes back. But a second copy of a strip may get further than the first did.
     if number < @passed { continue }
-    if not settings.starts_strip(number) and (number != @passed or link != @checksum) { break }
+
+    // Inside a strip, a row is predicted from the one above it. So it's of no use unless it was
+    // written just after the last row found, and not after another sweep's row of that number.
+    follows_last_row = number == @passed and link == @checksum
+    if not settings.starts_strip(number) and not follows_last_row { break }
+
+    // No row is empty, so an empty payload is the end of a file without strips, which has no tag.
+    // A file with strips ends in a mark, and there this can only be damage.
     if frame.payload.is_empty() {
       if @tag is none { @row_count = number }
       break

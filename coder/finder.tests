@@ -69,6 +69,15 @@ test "a second copy of a strip adds only what follows from the first" {
   expect found_in(strip(0, "a") + strip(0, "xyz")) == ([(0, 'a')], none)
 }
 
+test "an empty payload doesn't end a sweep that has strips" {
+  var writer = FrameWriter(2)
+  put_mark(edit writer, :strip, 0)
+  writer.put("a")
+  writer.put([])
+  writer.put("c")
+  expect found_in(writer.take_ready() + strip(3, "d")) == ([(0, 'a'), (3, 'd')], none)
+}
+
 test "a frame and the next mark can share a byte" {
   // One row in 256 has a checksum that ends as a mark begins.
   rows = List.filled_by(4096, i => concat([[u8(i / 256), u8(i % 256)]]))

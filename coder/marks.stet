@@ -7,10 +7,17 @@ import crc
 import ./header { header_bytes, header_of }
 import ./settings { Settings }
 
+// Where each field is in the payload.
+const tag_at = 0
+const kind_at = 8
+const row_at = 9
+const link_at = 17
 const payload_size = 21
 
-// The whole frame has a byte for its size, and four for its checksum.
-pub const mark_size = 1 + payload_size + 4
+// The frame has a byte for its size before the payload, and four for its checksum after it.
+const payload_at = 1
+const checksum_at = payload_at + payload_size
+pub const mark_size = checksum_at + 4
 
 // The end's row number is how many rows there are.
 pub type MarkKind = strip | end
@@ -26,10 +33,8 @@ pub spec fn mark_bytes(tag: u64, kind: MarkKind, row: Int, link: u32) -> List<u8
 
   claim result.size == payload_size and result[8] == Int(kind)
 
-  tag.le_bytes()[..]
-    + [u8(Int(kind))]
-    + u64(row.floor_mod(1 << 60)).le_bytes()[..]
-    + link.le_bytes()[..]
+  // A proof may pass any Int as the row, so it's wrapped. No real row number is changed by that.
+  tag.le_bytes()[..] + [u8(Int(kind))] + u64.wrap(row).le_bytes()[..] + link.le_bytes()[..]
 }
 
 pub spec fn end_bytes(tag: u64?, rows: Int, link: u32) -> List<u8> {
@@ -68,8 +73,9 @@ pub fn find_mark(bytes: [u8], tag: u64) -> (Size, Mark)? {
   claim if result is some((at, _)) { at + mark_size <= bytes.size }
   claim terminates
 
-  var start = [u8(payload_size); 9], at: Size = 0
-  start.store_le64(1, tag)
+  // Each of this sweep's marks starts with the same size and tag.
+  var start = [u8(payload_size); payload_at + kind_at], at: Size = 0
+  start.store_le64(payload_at + tag_at, tag)
   while at + mark_size <= bytes.size {
     decreases bytes.size - at
 
@@ -84,8 +90,9 @@ pub fn find_mark(bytes: [u8], tag: u64) -> (Size, Mark)? {
 fn read_mark(frame: [u8]) -> Mark? {
   require frame.size == mark_size
 
-  payload = frame[1..1 + payload_size]
-  checksum = crc.crc32c(payload.load_le32(17), frame[..1 + payload_size])
-  if checksum != frame.load_le32(1 + payload_size) { return none }
-  Mark { kind: try MarkKind.all.get(payload[8]), row: try Size.of(payload.load_le64(9)), checksum }
+  payload = frame[payload_at..checksum_at]
+  checksum = crc.crc32c(payload.load_le32(link_at), frame[..checksum_at])
+  if checksum != frame.load_le32(checksum_at) { return none }
+  kind = try MarkKind.all.get(payload[kind_at])
+  Mark { kind, row: try Size.of(payload.load_le64(row_at)), checksum }
 }
