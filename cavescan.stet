@@ -19,7 +19,7 @@ import ./coder/finder { FoundRow, RowFinder }
 import ./coder/frames { FrameWriter, Remainder, checksum_after, file_bytes, magic }
 import ./coder/header { header_bytes, header_of, version_of }
 import ./coder/jumps
-import ./coder/marks { end_bytes, end_of, mark_bytes, mark_of, tag_for, tag_of }
+import ./coder/marks { last_payload_bytes, last_payload_of, mark_bytes, mark_of, tag_for, tag_of }
 import ./coder/rounding { rounded }
 import ./coder/rows { History, RowDecoder, RowEncoder, max_row_size }
 import ./coder/rules { block_of, is_shown, one_more_row, row_of }
@@ -112,7 +112,7 @@ pub fn Encoder.finish(take self) -> List<u8> {
   claim @frames.taken + result == file_of(@rows.history)
 
   proof written_before(@frames, @rows.history, Later { rows: [] })
-  @frames.put(end_of(@tag, @rows.next_number(), @frames.checksum))
+  @frames.put(last_payload_of(@tag, @rows.next_number(), @frames.checksum))
   @frames.take_ready()
 }
 
@@ -132,8 +132,8 @@ pub type Decoder {
     if old @file.failure is not none { identical(@file, old @file) }
   }
 
-// `marked` is between a strip's mark and its first row.
-type Stage = reading | marked | ended
+// `after_mark` is between a strip's mark and its first row.
+type Stage = reading | after_mark | ended
 
 pub fn Decoder.new() -> Decoder {
   claim every history: History {
@@ -304,7 +304,7 @@ fn Decoder.read_frame(edit self) -> Reading fails DecodeError {
   link = @file.frames.checksum
   frame = @file.next_frame(max_row_size(decoder.settings().columns)) else return :too_few_bytes
   if @stage is :reading {
-    if frame.payload == end_of(@tag, number, link) {
+    if frame.payload == last_payload_of(@tag, number, link) {
       @stage = :ended
       return :end
     }
@@ -314,7 +314,7 @@ fn Decoder.read_frame(edit self) -> Reading fails DecodeError {
         fail @file.refuse(:damaged(frame.offset))
       }
 
-      @stage = :marked
+      @stage = :after_mark
       return :strip_mark
     }
   }

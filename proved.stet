@@ -3,7 +3,7 @@
 
 import ./cavescan { Salvager, Settings, Sweep, decode, encode }
 import ./coder/rounding { rounded }
-import ./coder/rules { is_kept, is_marked, is_within, row_of }
+import ./coder/rules { is_kept, is_cell_true, is_within, row_of }
 
 // The excavations are on the grid, and the distances fill whole rows.
 spec fn is_sweep(settings: Settings, scanned: [u32]) -> Bool {
@@ -48,7 +48,7 @@ pub fn round_trip(settings: Settings, scanned: [u32]) -> Sweep {
     every i in 0..scanned.size {
       left = if i % columns > 0 { scanned[i - 1] } else { 0 }
       above = if i >= columns { scanned[i - columns] } else { 0 }
-      is_marked(result.cells[i], scanned[i], left, above, settings.jump)
+      is_cell_true(result.cells[i], scanned[i], left, above, settings.jump)
     }
   }
 
@@ -71,7 +71,7 @@ pub fn round_trip(settings: Settings, scanned: [u32]) -> Sweep {
   prove every i in 0..scanned.size {
     left = if i % columns > 0 { scanned[i - 1] } else { 0 }
     above = if i >= columns { scanned[i - columns] } else { 0 }
-    is_marked(sweep.cells[i], scanned[i], left, above, settings.jump)
+    is_cell_true(sweep.cells[i], scanned[i], left, above, settings.jump)
   } by {
     cell_in_row(scanned, columns, i)
     cell_in_row(sweep.cells, columns, i)

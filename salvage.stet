@@ -28,9 +28,13 @@ pub SalvageError is Shown {
 pub unique type Salvager { source: Source, reported: Size, end: Size, ready: (Size, Row)? = none }
   claim if @ready is some((number, _)) { @reported <= number < @end }
   claim if @ready is some((number, row)) {
-    @source is :rows(recovery) and recovery.finder.passed == number + 1 and every history: History {
-      if recovery.has_found_only(history) { history.is_restored(number, row.distances, row.cells) }
-    }
+    @source is :rows(recovery)
+      and recovery.finder.next_number == number + 1
+      and every history: History {
+        if recovery.has_found_only(history) {
+          history.is_restored(number, row.distances, row.cells)
+        }
+      }
   }
 
 type Source = header(Opening) | rows(Recovery)
@@ -119,7 +123,7 @@ pub fn Salvager.next(edit self) -> Salvaged? fails DecodeError {
   // A loss is held back until what follows it is known, so that it's given as one run.
   lost_until = if @ready is some((number, _)) {
     number
-  } else if recovery.finder.passed > @end {
+  } else if recovery.finder.next_number > @end {
     @end
   } else {
     min(try recovery.finder.row_count, @end)
@@ -180,14 +184,17 @@ fn Opening.failure_for(self, error: DecodeError) -> DecodeError {
 
 // Decodes the rows that are found. `is_in_step` says whether the last of them was decoded.
 type Recovery { finder: RowFinder, decoder: RowDecoder, is_in_step: Bool = false }
-  claim @decoder.next_number() <= @finder.passed
+  claim @decoder.next_number() <= @finder.next_number
   claim every history: History {
-    if @is_in_step and @has_found_only(history) { @decoder.is_before(history, @finder.passed) }
+    if @is_in_step and @has_found_only(history) { @decoder.is_before(history, @finder.next_number) }
   }
 
 // Returns the next row in `first..end` that can be read.
 fn Recovery.next_row(edit self, first: Size, end: Size) -> (Size, Row)? {
-  claim if result is some((number, _)) { first <= number < end and @finder.passed == number + 1 }
+  claim if result is some((number, _)) {
+    first <= number < end and @finder.next_number == number + 1
+  }
+
   claim if old @finder.row_count is not none {
     result is none and @finder.row_count == old @finder.row_count
   }
@@ -202,7 +209,7 @@ fn Recovery.next_row(edit self, first: Size, end: Size) -> (Size, Row)? {
 
   first_needed = @decoder.settings().strip_start(first)
   while @finder.next(@decoder.settings()) is some(found) {
-    decreases Size.largest() - @finder.passed
+    decreases Size.largest() - @finder.next_number
 
     is_needed = first < end and first_needed <= found.number < end
     row = if is_needed { restore(edit @decoder, found, @is_in_step) } else { none }

@@ -13,7 +13,7 @@ pub spec fn Point.stands_for(self, scanned: u32, jump: Allowance) -> Bool {
 pub spec fn stand_for(points: [Point], above: [u32], row: [u32], jump: Allowance) -> Bool {
   points.size == row.size and every x in 0..row.size {
     points[x].stands_for(row[x], jump)
-      and is_marked(points[x].cell, row[x], row.get(x - 1) else 0, above.get(x) else 0, jump)
+      and is_cell_true(points[x].cell, row[x], row.get(x - 1) else 0, above.get(x) else 0, jump)
   }
 }
 

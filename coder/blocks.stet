@@ -8,7 +8,7 @@ part block_proofs
 import ./jumps { Cell }
 import ./ladder { Bounds }
 import ./rules {
-  are_a_jump_apart, are_joined, block_of, is_clear_of_gaps, is_in_gap, is_marked, is_mean,
+  are_a_jump_apart, are_joined, block_of, is_clear_of_gaps, is_in_gap, is_cell_true, is_mean,
   is_on_a_surface, is_one_patch, is_shown, is_within,
 }
 import ./settings { Allowance, no_return }

@@ -23,7 +23,7 @@ pub type Excavations {
   claim every j in 0..@areas.size {
     every i in 0..j { @areas[i].first_row <= @areas[j].first_row }
   }
-  claim every x in 0..@column_ends.size { @end_of(x) == last_end(@areas[..@begun], x) }
+  claim every x in 0..@column_ends.size { @end_row_at(x) == last_end(@areas[..@begun], x) }
 
 // The row after the last one that these areas have in column x.
 spec fn last_end(areas: [Area], x: Int) -> Int {
@@ -54,7 +54,8 @@ pub spec fn Excavations.can_begin(self, row: Int) -> Bool {
   every i in 0..@begun { @areas[i].first_row <= row }
 }
 
-inline fn Excavations.end_of(self, x: Size) -> Int {
+// The row after the last that column x is excavated in, by the areas that have begun.
+inline fn Excavations.end_row_at(self, x: Size) -> Int {
   require x < @column_ends.size
 
   max(@column_ends[x], @block_ends[x / block_size])
@@ -110,7 +111,7 @@ simd fn raise(edit ends: [Int], least: Int) {
 }
 
 // Sets each column's flag to whether that cell of the row that has begun is in an excavation.
-pub fn Excavations.mark(self, row: Size, edit excavated: [Bool]) {
+pub fn Excavations.flag_excavated(self, row: Size, edit excavated: [Bool]) {
   require excavated.size == @column_ends.size
   proved require @is_before(row + 1)
   claim every settings: Settings {
@@ -119,5 +120,5 @@ pub fn Excavations.mark(self, row: Size, edit excavated: [Bool]) {
     }
   }
 
-  for x in 0..excavated.size { excavated[x] = row < @end_of(x) }
+  for x in 0..excavated.size { excavated[x] = row < @end_row_at(x) }
 }

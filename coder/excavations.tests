@@ -1,7 +1,7 @@
 import random
 import ./settings { Allowance, Columns }
 
-fn marked_rows(columns: Columns, rows: Size, take areas: List<Area>) -> List<List<Bool>> {
+fn flagged_rows(columns: Columns, rows: Size, take areas: List<Area>) -> List<List<Bool>> {
   var excavations = Excavations(Settings {
     columns,
     tolerance: Allowance {},
@@ -12,12 +12,12 @@ fn marked_rows(columns: Columns, rows: Size, take areas: List<Area>) -> List<Lis
   var excavated = List.filled(columns, true)
   List.filled_by(rows, row => {
     excavations.begin_row(row)
-    excavations.mark(row, edit excavated)
+    excavations.flag_excavated(row, edit excavated)
     excavated
   })
 }
 
-test "overlapping and empty excavations mark just their own cells" {
+test "overlapping and empty excavations flag just their own cells" {
   areas: List<Area> = [
     Area { first_row: 2, first_column: 3, rows: 0xffff_ffff, columns: 3 },
     Area { first_row: 1, first_column: 1, rows: 2, columns: 3 },
@@ -26,10 +26,10 @@ test "overlapping and empty excavations mark just their own cells" {
   ]
 
   pictures = ["......", ".###..", ".#####", "...###"]
-  expect marked_rows(6, 4, areas) == pictures.map(picture => picture.bytes.map(c => c == '#'))
+  expect flagged_rows(6, 4, areas) == pictures.map(picture => picture.bytes.map(c => c == '#'))
 }
 
-test "areas that start or end near a block's edge mark just their own cells" (seed: Int) {
+test "areas that start or end near a block's edge flag just their own cells" (seed: Int) {
   var rng = random.new(seed)
   columns = 3 * block_size + rng.below(3) - 1
   areas = List.filled_by(4, _ => {
@@ -42,12 +42,12 @@ test "areas that start or end near a block's edge mark just their own cells" (se
     }
   })
 
-  for y, marked in marked_rows(columns, 4, areas) {
+  for y, flagged in flagged_rows(columns, 4, areas) {
     var painted = List.filled(columns, false)
     for area in areas {
       if area.has_row(y) { painted[area.first_column..area.end_column()].fill(true) }
     }
 
-    expect marked == painted
+    expect flagged == painted
   }
 }

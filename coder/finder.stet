@@ -13,20 +13,22 @@ pub data FoundRow { number: Size, payload: List<u8> }
 // A run of frames whose checksums follow one another, and the row that the next one is.
 type Trail { frames: FrameReader, number: Size }
 
-// `buffer[used..]` hasn't been looked at. `passed` is the number after that of the last row found,
-// and `checksum` is that row's. `row_count` is known once the sweep's end has been found.
-// `found` is all that `next` has returned.
+// `buffer[used..]` hasn't been looked at.
 pub type RowFinder {
   tag: u64?,
   buffer: List<u8> = [],
   used: Size = 0,
   trail: Trail? = none,
-  checksum: u32 = 0,
-  pub readonly passed: Size = 0,
+  // The checksum of the last row found, which may have been on an earlier trail.
+  last_row_checksum: u32 = 0,
+  // The number after that row's. No row before it is returned from now on.
+  pub readonly next_number: Size = 0,
+  // This is known once the sweep's end has been found.
   pub readonly row_count: Size? = none,
-  pub readonly found: ProofOnly<List<FoundRow>> = proof_only([]),
+  // All that `next` has returned. It's never stored.
+  pub readonly returned_for_proofs: ProofOnly<List<FoundRow>> = proof_only([]),
 } where used <= buffer.size
-  claim if @row_count is some(count) { count >= @passed }
+  claim if @row_count is some(count) { count >= @next_number }
 
 // For bytes that may begin anywhere.
 pub fn RowFinder.new(settings: Settings) -> RowFinder { RowFinder { tag: tag_of(settings) } }
@@ -91,11 +93,14 @@ spec fn RowFinder.has_moved_on(
   settings: Settings,
   answer: FoundRow?,
 ) -> Bool {
-  row = answer else return @passed == before.passed and @found == before.found
-  @passed == row.number + 1
-    and @found == before.found + [row]
-    and (row.number == before.passed
-      or row.number > before.passed and settings.starts_strip(row.number))
+  row = answer
+    else return @next_number == before.next_number
+      and @returned_for_proofs == before.returned_for_proofs
+
+  @next_number == row.number + 1
+    and @returned_for_proofs == before.returned_for_proofs + [row]
+    and (row.number == before.next_number
+      or row.number > before.next_number and settings.starts_strip(row.number))
 }
 
 // Gives the trail all the bytes before the next mark's last, or else moves on to that mark. So the
@@ -123,7 +128,7 @@ fn RowFinder.move_to(edit self, mark: Mark) {
     :strip => @trail = Trail { frames: FrameReader.after(mark.checksum), number: mark.row }
 
     // An end that comes before rows which were found can't be this sweep's.
-    :end => if mark.row >= @passed { @row_count = mark.row }
+    :end => if mark.row >= @next_number { @row_count = mark.row }
   }
 }
 
@@ -147,11 +152,11 @@ fn RowFinder.follow_trail(edit self, settings: Settings) -> FoundRow? {
     trail.number = Size.of(number + 1) else break
 
     // Salvage never goes back. But a second copy of a strip may get further than the first did.
-    if number < @passed { continue }
+    if number < @next_number { continue }
 
     // Inside a strip, a row is predicted from the one above it. So it's of no use unless it was
     // written just after the last row found, and not after another sweep's row of that number.
-    follows_last_row = number == @passed and link == @checksum
+    follows_last_row = number == @next_number and link == @last_row_checksum
     if not settings.starts_strip(number) and not follows_last_row { break }
 
     // No row is empty, so an empty payload is the end of a file without strips, which has no tag.
@@ -161,10 +166,10 @@ fn RowFinder.follow_trail(edit self, settings: Settings) -> FoundRow? {
       break
     }
 
-    @passed = trail.number
-    @checksum = trail.frames.checksum
+    @next_number = trail.number
+    @last_row_checksum = trail.frames.checksum
     row = FoundRow { number, payload: frame.payload }
-    @found = proof_only(@found + [row])
+    @returned_for_proofs = proof_only(@returned_for_proofs + [row])
     return row
   }
 

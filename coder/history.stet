@@ -52,7 +52,7 @@ spec fn CodedRow.is_true(self, y: Int, above: [u32]) -> Bool {
   Context { settings, rounder, outline, .. } = @context
   @scanned.size == settings.columns
     and @levels.size == settings.columns
-    and is_row_marked(above, @scanned, settings.jump, outline.cells)
+    and are_cells_true(above, @scanned, settings.jump, outline.cells)
     and every x in 0..settings.columns {
       rounder.is_rounded(@scanned[x], is_excavated(settings.excavations, y, x), @levels[x])
     }
@@ -138,7 +138,7 @@ pub spec fn History.is_valid(self) -> Bool {
 pub spec fn History.is_restored(self, y: Int, distances: [u32], cells: [Cell]) -> Bool {
   0 <= y < @rows.size
     and is_row_kept(@settings, y, @rows[y].scanned, distances)
-    and is_row_marked(@above(y), @rows[y].scanned, @settings.jump, cells)
+    and are_cells_true(@above(y), @rows[y].scanned, @settings.jump, cells)
     and every x in 0..distances.size {
       distances[x] == rounded(@settings, y, x, @rows[y].scanned[x])
     }

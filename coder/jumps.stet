@@ -1,6 +1,6 @@
 // Separates surfaces, by marking each edge between two cells where the distance jumps.
 
-import ./rules { are_a_jump_apart, is_row_marked }
+import ./rules { are_a_jump_apart, are_cells_true }
 import ./settings { Allowance, million, no_return }
 
 // What a cell holds. A jump is marked on the later of its two cells, so it's either on the edge to
@@ -40,7 +40,7 @@ inline fn classify(here: u32, left: u32, above: u32, jump: Allowance) -> Cell {
 // Takes true distances. Above the first row, nothing has returned.
 pub simd fn mark_jumps(above: [u32], row: [u32], jump: Allowance, edit cells: [Cell]) {
   require row.size > 0, above.size == row.size, cells.size == row.size
-  claim is_row_marked(above, row, jump, cells)
+  claim are_cells_true(above, row, jump, cells)
 
   cells[0] = classify(row[0], no_return, above[0], jump)
   for x in 1..row.size { cells[x] = classify(row[x], row[x - 1], above[x], jump) }

@@ -37,7 +37,7 @@ pub spec fn mark_bytes(tag: u64, kind: MarkKind, row: Int, link: u32) -> List<u8
   tag.le_bytes()[..] + [u8(Int(kind))] + u64.wrap(row).le_bytes()[..] + link.le_bytes()[..]
 }
 
-pub spec fn end_bytes(tag: u64?, rows: Int, link: u32) -> List<u8> {
+pub spec fn last_payload_bytes(tag: u64?, rows: Int, link: u32) -> List<u8> {
   if tag is some(known) { mark_bytes(known, :end, rows, link) } else { [] }
 }
 
@@ -57,8 +57,8 @@ pub fn mark_of(tag: u64, kind: MarkKind, row: Size, link: u32) -> List<u8> {
 }
 
 // The payload of a file's last frame. No row is like it, since a row's size is even and not 0.
-pub fn end_of(tag: u64?, rows: Size, link: u32) -> List<u8> {
-  claim result == end_bytes(tag, rows, link)
+pub fn last_payload_of(tag: u64?, rows: Size, link: u32) -> List<u8> {
+  claim result == last_payload_bytes(tag, rows, link)
 
   if tag is some(known) { mark_of(known, :end, rows, link) } else { [] }
 }

@@ -12,7 +12,7 @@ import ./prediction {
   Neighbors, Outline, Reach, Sample, find_reaches, no_prediction_crosses_a_jump, predict, reach_at,
 }
 import ./rounding { Rounder, bounds_undo_rounding, rounded, rounding_keeps_the_rules }
-import ./rules { are_joined, is_excavated, is_kept, is_row_kept, is_row_marked }
+import ./rules { are_joined, is_excavated, is_kept, is_row_kept, are_cells_true }
 import ./settings { Columns, Settings, no_return }
 
 // A restored row. `cells` says where the jumps are, so that a mesh needn't bridge them.
@@ -72,7 +72,7 @@ fn Context.begin_row(edit self) {
   swap(edit @outline, edit @outline_above)
   swap(edit @samples, edit @samples_above)
   @excavations.begin_row(@rows_begun)
-  @excavations.mark(@rows_begun, edit @outline.excavated)
+  @excavations.flag_excavated(@rows_begun, edit @outline.excavated)
   @rows_begun += 1
 }
 
@@ -247,7 +247,7 @@ pub fn RowDecoder.bounds(self, distances: [u32]) -> List<Bounds> {
   }
 
   var excavated = List.filled(distances.size, false)
-  @context.excavations.mark(@next_number() - 1, edit excavated)
+  @context.excavations.flag_excavated(@next_number() - 1, edit excavated)
   bounds = @context.rounder.bounds(distances, excavated)
   prove every x in 0..bounds.size {
     every scanned: u32 {

@@ -34,15 +34,15 @@ pub spec fn is_kept(settings: Settings, y: Int, x: Int, scanned: Int, restored: 
 }
 
 // Whether a cell says just what the true distances do. Off the grid, they're 0.
-pub spec fn is_marked(cell: Cell, here: Int, left: Int, above: Int, jump: Allowance) -> Bool {
+pub spec fn is_cell_true(cell: Cell, here: Int, left: Int, above: Int, jump: Allowance) -> Bool {
   (cell is :missing) == (here == 0)
     and (cell is :jump_left | :jump_both) == are_a_jump_apart(here, left, jump)
     and (cell is :jump_above | :jump_both) == are_a_jump_apart(here, above, jump)
 }
 
-pub spec fn is_row_marked(above: [u32], row: [u32], jump: Allowance, cells: [Cell]) -> Bool {
+pub spec fn are_cells_true(above: [u32], row: [u32], jump: Allowance, cells: [Cell]) -> Bool {
   above.size == row.size and cells.size == row.size and every x in 0..row.size {
-    is_marked(cells[x], row[x], if x > 0 { row[x - 1] } else { 0 }, above[x], jump)
+    is_cell_true(cells[x], row[x], if x > 0 { row[x - 1] } else { 0 }, above[x], jump)
   }
 }
 

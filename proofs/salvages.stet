@@ -7,7 +7,7 @@ part of cavescan
 spec fn Recovery.has_found_only(self, history: History) -> Bool {
   history.is_valid()
     and history.settings == @decoder.settings()
-    and every row in @finder.found { is_written(history, row) }
+    and every row in @finder.returned_for_proofs { is_written(history, row) }
 }
 
 spec fn is_written(history: History, row: FoundRow) -> Bool {
@@ -21,7 +21,7 @@ spec fn Salvager.has_found_only(self, history: History) -> Bool {
 // Whether a later row has been found, or the file's end says that the sweep has rows up to here.
 spec fn Salvager.knows_of_rows_before(self, number: Int) -> Bool {
   @source is :rows(recovery)
-    and number <= (recovery.finder.row_count else recovery.finder.passed - 1)
+    and number <= (recovery.finder.row_count else recovery.finder.next_number - 1)
 }
 
 // Whether the next thing that's given, if any, can only be a row.

@@ -3,19 +3,19 @@
 part of cavescan
 
 // What goes in the frames from row y to the end, after a frame whose checksum is `link`. `rows` are
-// those rows' bytes, and `is_marked` says that the first one's mark has been put already.
+// those rows' bytes, and `is_after_mark` says that the first one's mark has been put already.
 spec fn payloads_from(
   settings: Settings,
   rows: [List<u8>],
   y: Int,
   link: u32,
-  is_marked: Bool,
+  is_after_mark: Bool,
 ) -> List<List<u8>> {
-  decreases (rows.size, Int(not is_marked))
+  decreases (rows.size, Int(not is_after_mark))
   claim not result.is_empty()
 
-  row = rows.first() else return [end_bytes(tag_for(settings), y, link)]
-  if not is_marked
+  row = rows.first() else return [last_payload_bytes(tag_for(settings), y, link)]
+  if not is_after_mark
       and tag_for(settings) is some(tag)
       and settings.strips is some(strips)
       and y % strips.rows == 0 {
@@ -85,7 +85,7 @@ spec fn Decoder.has_read(self, progress: Progress) -> Bool {
       and @file.frames.awaits(progress.remainder(payloads_of(history.settings, row_bytes(history))))
 
   decoder.is_before(history, rows) and @tag == tag_for(history.settings) and match @stage {
-    :reading | :marked => (@stage is :reading or rows < history.rows.size)
+    :reading | :after_mark => (@stage is :reading or rows < history.rows.size)
       and @file.frames.awaits(
         progress.remainder(
           payloads_from(
@@ -93,7 +93,7 @@ spec fn Decoder.has_read(self, progress: Progress) -> Bool {
             row_bytes(history)[rows..],
             rows,
             @file.frames.checksum,
-            @stage is :marked,
+            @stage is :after_mark,
           )
         )
       )
