@@ -3,21 +3,17 @@
 // previews the widest sweep that the format allows.
 
 import cavescan { Columns, Encoder, Previewer, Settings, Strips }
-import tasks
 import ../bench/trial
 import ../demo/cave { Scanner }
+import ../tests/helpers/limits { little_memory, run_within }
 
 fn main() {
-  for rows in [u32(101), 1_000_001] { run_within(192 << 10, 12, rows) }
-  for rows in [u32(101), 5001] { run_within(640 << 10, 2001, rows) }
+  for rows in [u32(101), 1_000_001] { run_within(little_memory, () => run(12, rows)) }
+  for rows in [u32(101), 5001] { run_within(640 << 10, () => run(2001, rows)) }
   run(cavescan.max_columns, 3, Strips { rows: 1, sweep_number: 1 })
 }
 
-fn run_within(memory: Size, columns: Columns, rows: u32) {
-  tasks.isolated(limits: tasks.Limits { memory }, () => run(columns, rows, none))
-}
-
-fn run(columns: Columns, rows: u32, strips: Strips?) {
+fn run(columns: Columns, rows: u32, strips: Strips? = none) {
   settings = Settings { ..trial.settings_for(columns, rows), strips }
   var scanner = Scanner(columns, rows), encoder = Encoder(settings), previewer = Previewer()
   var cells = 0

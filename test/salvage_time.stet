@@ -1,12 +1,14 @@
 // Salvage's time goes with the bytes, cells and areas, and a range costs far less than the whole.
 // Each card here takes a few seconds at most, and would take many minutes in quadratic time.
 
-import cavescan { Area, Encoder, Salvager, Settings, Strips, encode, max_columns }
+import cavescan { Area, Encoder, Salvager, Settings, encode, max_columns }
 import leb128
 import random
 import tasks
 import ../bench/trial { settings_for }
 import ../demo/cave { Scanner }
+import ../tests/helpers/cards { count_salvaged_rows }
+import ../tests/helpers/scenes { with_strips }
 
 fn main() {
   read_last_rows()
@@ -24,22 +26,13 @@ fn expect_rows(
   first_row: Size = 0,
 ) {
   found = tasks.isolated(limits: tasks.Limits { cpu: :total(60s) }, () => {
-    var salvager = Salvager(supplied, first_row), rows = 0
-    for chunk in card.chunks(chunk_size) {
-      salvager.push(chunk)
-      while salvager.next() is some(piece) { rows += Int(piece is :row(_, _)) }
-    }
-
-    rows
+    var salvager = Salvager(supplied, first_row)
+    count_salvaged_rows(edit salvager, card, chunk_size)
   }) catch tasks.StopReport(_) {
     panic("too slow: {name}")
   }
 
   if found != expected { panic("{name} gave {found} rows, and not {expected}") }
-}
-
-fn with_strips(settings: Settings, rows: Int) -> Settings {
-  Settings { ..settings, strips: Strips { rows, sweep_number: 1 } }
 }
 
 fn read_last_rows() {

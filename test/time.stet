@@ -4,6 +4,7 @@
 import cavescan { Allowance, Area, Columns, Settings, decode, encode, max_columns }
 import random
 import tasks
+import ../tests/helpers/scenes { winding_trench }
 
 // How much of the grid an area covers, in one direction.
 type Extent = short | long
@@ -11,11 +12,7 @@ type Extent = short | long
 fn main() -> u8 {
   var rng = random.new(1), slow = List<Text>()
 
-  // A trench that wanders from side to side, with an area for each of its rows.
-  trench = List.filled_by(400_000, y => {
-    Area { first_row: u32(y), first_column: u32((y % 10 - 5).abs()), rows: 1, columns: 4 }
-  })
-
+  trench = winding_trench(400_000).excavations
   if not is_coded_in_time(12, trench.size, trench) { slow.push("a winding trench") }
 
   for (columns, rows) in [(4, 100_000), (1500, 1500), (max_columns, 2)] {

@@ -2,8 +2,8 @@
 
 import cavescan { Allowance, DecodeError, Decoder, Settings, decode, encode }
 import random
-import ./cards { Preview, preview }
-import ./scenes { scene, with_strips }
+import ./helpers/cards { Preview, preview }
+import ./helpers/scenes { scene, with_strips }
 
 // A cell that has a return.
 data Spot { x: Int, y: Int, scanned: Int, restored: Int }

@@ -3,9 +3,9 @@
 
 import cavescan { DecodeError, Salvager, Settings, decode, encode }
 import random
-import ./cards { Report, parts_of, report_of, salvage }
-import ./pillar
-import ./scenes { Scene, scene, with_strips }
+import ./helpers/cards { Report, parts_of, report_of, salvage }
+import ./helpers/pillar
+import ./helpers/scenes { Scene, scene, with_strips }
 
 const version_place = 4
 

@@ -1,8 +1,8 @@
 // Once a decoder or a previewer has found that a file is bad, every later call fails in that way.
 
 import cavescan { DecodeError, Decoder, Previewer, encode }
-import ./cards { parts_of }
-import ./pillar { scanned, striped }
+import ./helpers/cards { parts_of }
+import ./helpers/pillar { scanned, striped }
 
 test "damage that finish finds is final, and is reported ahead of discarded rows" {
   var parts = parts_of(striped, scanned), decoder = Decoder(), previewer = Previewer()

@@ -2,7 +2,7 @@
 
 import cavescan { Decoder, Settings, encode }
 import leb128
-import ./scenes { winding_trench }
+import ./helpers/scenes { winding_trench }
 
 // These headers' sizes take one, two and three bytes. test/large.stet has one that takes four.
 test "a long header comes back, in chunks of any size" {

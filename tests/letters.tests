@@ -1,8 +1,8 @@
 // Salvage can do without the letters `CAVE`, but not without the version and the settings.
 
 import cavescan { DecodeError, Salvager, decode, encode }
-import ./cards { Preview, Report, lost, parts_of, preview, salvage, salvaged }
-import ./pillar { no_strips, rows, scanned, striped }
+import ./helpers/cards { Preview, Report, lost, parts_of, preview, salvage, salvaged }
+import ./helpers/pillar { no_strips, rows, scanned, striped }
 
 test "wrong letters cost salvage no row, and the other readers refuse them" {
   var file = encode(each(striped, no_strips), scanned)

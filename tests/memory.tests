@@ -4,10 +4,10 @@
 import cavescan { DecodeError, Decoder, Encoder, Salvager, Settings }
 import leb128
 import random
-import tasks
-import ./cards { Report, parts_of, salvage }
-import ./pillar { no_strips, scanned, striped }
-import ./scenes { winding_trench }
+import ./helpers/cards { Report, parts_of, salvage, sector_size }
+import ./helpers/limits { little_memory, run_within }
+import ./helpers/pillar { no_strips, scanned, striped }
+import ./helpers/scenes { winding_trench }
 
 // Passes rough rows, with gaps and jumps, through both. Returns how many came back.
 fn stream(rows: Int, chunk_size: Size) -> Int {
@@ -30,8 +30,7 @@ test "a tall sweep fits in the same memory as a short one" {
   set_time_limit(120s)
   rows = each(10, 20_000)
   chunk_size = each(5, 1000)
-  limits = tasks.Limits { memory: 192 << 10 }
-  expect tasks.isolated(limits: limits, () => stream(rows, chunk_size)) == rows
+  expect run_within(little_memory, () => stream(rows, chunk_size)) == rows
 }
 
 // A caller may read to the card's end, and leave it to `finish` to say what went wrong.
@@ -49,13 +48,11 @@ fn stream_damaged(rows: Int) {
 
 test "a tall sweep that's damaged fits in the same memory too" {
   set_time_limit(120s)
-  limits = tasks.Limits { memory: 192 << 10 }
-  expect tasks.isolated(limits: limits, () => stream_damaged(20_000)) fails DecodeError.damaged(_)
+  expect run_within(little_memory, () => stream_damaged(20_000)) fails DecodeError.damaged(_)
 }
 
 fn salvage_in_little_memory(card: [u8], supplied: Settings? = none, first_row: Size = 0) -> Report {
-  limits = tasks.Limits { memory: 192 << 10 }
-  tasks.isolated(limits: limits, () => salvage(Salvager(supplied, first_row), card, 512))
+  run_within(little_memory, () => salvage(Salvager(supplied, first_row), card, sector_size))
 }
 
 // The size stands where a strip's mark, a row or the end should be.

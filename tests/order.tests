@@ -1,9 +1,9 @@
 // Rule 9, for bytes that are out of order. Salvage goes forward only, and stops at the sweep's end.
 
 import cavescan { Salvager, encode }
-import ./cards { Report, lost, parts_of, report_of, salvage, salvaged }
-import ./pillar { rows, scanned, striped }
-import ./scenes { Scene }
+import ./helpers/cards { Report, lost, parts_of, report_of, salvage, salvaged }
+import ./helpers/pillar { rows, scanned, striped }
+import ./helpers/scenes { Scene }
 
 test "an early copy of the end costs every later row" {
   parts = parts_of(striped, scanned)

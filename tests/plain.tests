@@ -4,7 +4,7 @@
 import cavescan { Allowance, Area, Settings, decode, encode }
 import crc
 import leb128
-import ./scenes { Scene, holds, scene, with_strips }
+import ./helpers/scenes { Scene, holds, scene, with_strips }
 
 fn allowed(allowance: Allowance, d: Int) -> Int { allowance.fixed + d * allowance.ppm / 1_000_000 }
 

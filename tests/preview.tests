@@ -1,9 +1,9 @@
 // Checks the preview on small sweeps, and how it ends when their files are bad.
 
 import cavescan { Allowance, Area, DecodeError, Previewer, Settings, decode, encode }
-import ./cards { Preview, parts_of, preview }
-import ./pillar
-import ./scenes { with_strips }
+import ./helpers/cards { Preview, parts_of, preview }
+import ./helpers/pillar
+import ./helpers/scenes { with_strips }
 
 fn exact(columns: Int) -> Settings {
   Settings { columns, tolerance: Allowance {}, jump: Allowance { fixed: 50 } }

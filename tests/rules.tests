@@ -2,7 +2,7 @@
 
 import cavescan { Allowance, Cell, Settings, decode, encode }
 import random
-import ./scenes { holds, scene, winding_trench, with_strips }
+import ./helpers/scenes { holds, scene, winding_trench, with_strips }
 
 fn is_within(error: Int, allowance: Allowance, distance: u32) -> Bool {
   error.abs() * 1_000_000 <= Int(allowance.fixed) * 1_000_000 + Int(distance) * allowance.ppm

@@ -5,9 +5,9 @@ import cavescan {
   no_return,
 }
 import codec
-import ./cards { Report, lost, parts_of, rows_of, salvage, salvaged }
-import ./pillar
-import ./scenes { with_strips }
+import ./helpers/cards { Report, lost, parts_of, rows_of, salvage, salvaged }
+import ./helpers/pillar
+import ./helpers/scenes { with_strips }
 
 const a = Settings {
   columns: 2,

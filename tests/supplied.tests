@@ -1,9 +1,9 @@
 // Supplied settings find a sweep only if they're exactly those that it was written with.
 
 import cavescan { Allowance, Area, Salvager, Settings, encode }
-import ./cards { Report, salvaged }
-import ./pillar { rows, scanned, striped }
-import ./scenes { with_strips }
+import ./helpers/cards { Report, salvaged }
+import ./helpers/pillar { rows, scanned, striped }
+import ./helpers/scenes { with_strips }
 
 const upper = Area { first_row: 0, first_column: 0, rows: 1, columns: 1 }
 const lower = Area { ..upper, first_row: 4 }

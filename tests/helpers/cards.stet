@@ -1,4 +1,5 @@
-// Writes sweeps to a card, and salvages or previews them from it.
+// Writes sweeps to a card, and salvages or previews them from it. The scripts in test/ share the
+// helpers of this folder with the tests, which is why most are in .stet files.
 
 import cavescan {
   DecodeError, Encoder, Loss, Previewer, Row, Salvaged, Salvager, Settings, decode, encode,
@@ -21,21 +22,29 @@ pub fn rows_of(settings: Settings, distances: [u32]) -> List<Row> {
   })
 }
 
+pub const sector_size = 512
+
+// Pushes the bytes a chunk at a time, and passes on each row or loss as soon as it's ready.
+fn feed(edit salvager: Salvager, bytes: [u8], chunk_size: Size, use_piece: fn(Salvaged)) {
+  for chunk in bytes.chunks(chunk_size) {
+    salvager.push(chunk)
+    while salvager.next() is some(piece) { use_piece(piece) }
+  }
+}
+
+// Returns how many rows these bytes give. It keeps none of them, so it suits a sweep of any size.
+pub fn count_salvaged_rows(edit salvager: Salvager, bytes: [u8], chunk_size: Size) -> Int {
+  var rows = 0
+  feed(edit salvager, bytes, chunk_size, piece => { rows += Int(piece is :row(_, _)) })
+  rows
+}
+
 pub data Report { pieces: List<Salvaged>, row_count: Int? }
 
 pub fn salvage(take salvager: Salvager, card: [u8], chunk_size: Size) -> Report {
   var pieces = List<Salvaged>()
-  for chunk in card.chunks(chunk_size) {
-    salvager.push(chunk)
-    while salvager.next() is some(piece) { pieces.push(piece) }
-  }
-
+  feed(edit salvager, card, chunk_size, piece => pieces.push(piece))
   Report { pieces, row_count: salvager.finish() }
-}
-
-// The test is run with the bytes one at a time, and again with them all at once.
-pub fn salvaged(card: [u8], settings: Settings? = none) -> Report {
-  salvage(Salvager(settings), card, each(1, 10_000))
 }
 
 pub fn lost(first_row: Size, rows: Size) -> List<Salvaged> { [:loss(Loss { first_row, rows })] }
