@@ -4,9 +4,9 @@ import cavescan { Encoder, Salvager, Settings, Strips }
 import leb128
 import random
 import ../bench/trial { settings_for }
-import ../tests/helpers/cards { Report, count_salvaged_rows, lost, parts_of, salvage, sector_size }
+import ../tests/helpers/cards { Report, count_salvaged_rows, lost, salvage, sector_size }
 import ../tests/helpers/limits { little_memory, run_within }
-import ../tests/helpers/pillar
+import ../tests/helpers/samples { pillar }
 
 fn main() {
   read_junk()
@@ -56,7 +56,7 @@ fn stream(rows: Int, junk_sectors: Int, height: Int?) -> Int {
 
 // The pillar's row 3 is replaced by a size, and then by zeros.
 fn read_false_size(size: u64, zeros: Size) {
-  parts = parts_of(pillar.striped, pillar.scanned)
+  parts = pillar.parts()
   var card = parts[..3].flatten()
   leb128.put(edit card, size)
   card.grow_by(zeros, 0)

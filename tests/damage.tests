@@ -4,7 +4,7 @@
 import cavescan { DecodeError, Salvager, Settings, decode, encode }
 import random
 import ./helpers/cards { Report, parts_of, report_of, salvage }
-import ./helpers/pillar
+import ./helpers/samples { pillar }
 import ./helpers/scenes { Scene, scene, with_strips }
 
 const version_place = 4
@@ -148,7 +148,7 @@ test "the first four bytes only decide how salvage fails" (seed: Int, letters: [
 
 test "any one changed byte costs only the rows that need it" {
   set_time_limit(120s)
-  made = Scene { settings: each(pillar.striped, pillar.no_strips), distances: pillar.scanned }
+  made = each(pillar, pillar.without_strips()).scene()
   whole = written(made)
   var rng = random.new(1)
   for at, byte in whole.bytes {

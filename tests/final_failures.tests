@@ -1,14 +1,13 @@
 // Once a decoder or a previewer has found that a file is bad, every later call fails in that way.
 
-import cavescan { DecodeError, Decoder, Previewer, encode }
-import ./helpers/cards { parts_of }
-import ./helpers/pillar { scanned, striped }
+import cavescan { DecodeError, Decoder, Previewer }
+import ./helpers/samples { pillar }
 
 test "damage that finish finds is final, and is reported ahead of discarded rows" {
-  var parts = parts_of(striped, scanned), decoder = Decoder(), previewer = Previewer()
-  parts[3].fill(0)
-  decoder.push(parts.flatten())
-  previewer.push(parts.flatten())
+  card = pillar.parts_with_row_zeroed(3).flatten()
+  var decoder = Decoder(), previewer = Previewer()
+  decoder.push(card)
+  previewer.push(card)
 
   error = DecodeError.damaged(110)
   expect "{error}" == "the sweep is damaged, in the frame that starts at byte 110"
@@ -22,8 +21,8 @@ test "damage that finish finds is final, and is reported ahead of discarded rows
 
 test "a byte that's pushed after finish has succeeded is refused" {
   var decoder = Decoder(), previewer = Previewer()
-  decoder.push(encode(striped, scanned))
-  previewer.push(encode(striped, scanned))
+  decoder.push(pillar.file())
+  previewer.push(pillar.file())
   for _ in 0..6 { expect decoder.next_row() is not none }
   for _ in 0..3 { expect previewer.next_row() is not none }
   expect decoder.finish() succeeds

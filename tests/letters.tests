@@ -1,15 +1,15 @@
 // Salvage can do without the letters `CAVE`, but not without the version and the settings.
 
-import cavescan { DecodeError, Salvager, decode, encode }
-import ./helpers/cards { Preview, Report, lost, parts_of, preview, salvage, salvaged }
-import ./helpers/pillar { no_strips, rows, scanned, striped }
+import cavescan { DecodeError, Salvager, decode }
+import ./helpers/cards { Preview, Report, lost, preview, salvage, salvaged }
+import ./helpers/samples { pillar }
 
 test "wrong letters cost salvage no row, and the other readers refuse them" {
-  var file = encode(each(striped, no_strips), scanned)
+  var file = each(pillar, pillar.without_strips()).file()
   bit = each(0..=32)
   if bit < 32 { file[bit / 8] ^= u8(1) << (bit % 8) } else { file[..4].fill(0) }
 
-  expect salvaged(file) == Report { pieces: rows(0, 5), row_count: 6 }
+  expect salvaged(file) == Report { pieces: pillar.rows(0, 5), row_count: 6 }
   expect decode(file) fails :not_a_sweep
   for chunk_size in [1, file.size] {
     expect preview(file, chunk_size) == Preview { rows: [], error: DecodeError.not_a_sweep }
@@ -17,22 +17,21 @@ test "wrong letters cost salvage no row, and the other readers refuse them" {
 }
 
 test "wrong letters add nothing to what a spoiled row costs" {
-  settings = each(striped, no_strips)
-  var parts = parts_of(settings, scanned)
-  parts[0][0] ^= 1
-  parts[2].fill(0)
-  card = parts.flatten()
-  if settings == striped {
-    expect salvaged(card) == Report { pieces: rows(0, 1) + lost(2, 2) + rows(4, 5), row_count: 6 }
+  sample = each(pillar, pillar.without_strips())
+  var card = sample.parts_with_row_zeroed(2).flatten()
+  card[0] ^= 1
+  if sample.settings.strips is not none {
+    expect salvaged(card)
+      == Report { pieces: pillar.rows(0, 1) + lost(2, 2) + pillar.rows(4, 5), row_count: 6 }
     expect salvage(Salvager(first_row: 3, rows: 2), card, each(1, card.size))
-      == Report { pieces: lost(3, 1) + rows(4, 4), row_count: 6 }
+      == Report { pieces: lost(3, 1) + pillar.rows(4, 4), row_count: 6 }
   } else {
-    expect salvaged(card) == Report { pieces: rows(0, 1), row_count: none }
+    expect salvaged(card) == Report { pieces: pillar.rows(0, 1), row_count: none }
   }
 }
 
 test "with wrong letters and no version or settings to read, it isn't a sweep" {
-  var file = encode(striped, scanned)
+  var file = pillar.file()
   file[0] ^= 1
   expect salvaged(file[..each(1, 4, 5, 10)]) fails :not_a_sweep
   file[each(4, 8)] ^= 1
@@ -42,21 +41,21 @@ test "with wrong letters and no version or settings to read, it isn't a sweep" {
 test "a blank card isn't a sweep" { expect salvaged(List.filled(1000, u8(0))) fails :not_a_sweep }
 
 test "a wrong version isn't guessed, though supplied settings stand in for it" {
-  var file = encode(striped, scanned)
+  var file = pillar.file()
   file[4] ^= 1
   expect salvaged(file) fails DecodeError.unknown_version(3)
-  expect salvaged(file, striped) == Report { pieces: rows(0, 5), row_count: 6 }
+  expect salvaged(file, pillar.settings) == Report { pieces: pillar.rows(0, 5), row_count: 6 }
 }
 
 test "a failure to read the settings is final, even if a good copy follows" {
-  var file = encode(striped, scanned), salvager = Salvager()
+  var file = pillar.file(), salvager = Salvager()
   (flip, error) = each<(u8, DecodeError)>((0, :damaged(5)), (1, :not_a_sweep))
   file[0] ^= flip
   file[8] ^= 1
   salvager.push(file)
   expect salvager.next() fails error
 
-  salvager.push(encode(striped, scanned))
+  salvager.push(pillar.file())
   expect salvager.next() fails error
   expect salvager.settings() is none
   expect salvager.finish() fails error

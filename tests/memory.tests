@@ -4,9 +4,9 @@
 import cavescan { DecodeError, Decoder, Encoder, Salvager, Settings }
 import leb128
 import random
-import ./helpers/cards { Report, parts_of, salvage, sector_size }
+import ./helpers/cards { Report, salvage, sector_size }
 import ./helpers/limits { little_memory, run_within }
-import ./helpers/pillar { no_strips, scanned, striped }
+import ./helpers/samples { Sample, pillar }
 import ./helpers/scenes { winding_trench }
 
 // Passes rough rows, with gaps and jumps, through both. Returns how many came back.
@@ -58,9 +58,12 @@ fn salvage_in_little_memory(card: [u8], supplied: Settings? = none, first_row: S
 // The size stands where a strip's mark, a row or the end should be.
 test "whatever size a frame claims, long damage costs salvage no more than short" {
   set_time_limit(120s)
-  (settings, supplied) =
-    each<(Settings, Settings?)>((no_strips, none), (striped, none), (striped, striped))
-  parts = parts_of(settings, scanned)
+  (sample, supplied) = each<(Sample, Settings?)>(
+    (pillar.without_strips(), none),
+    (pillar, none),
+    (pillar, pillar.settings),
+  )
+  parts = sample.parts()
   (spoiled, first_row) = (each(2, 3, 6), each(0, 5))
   for bits in 0..64 {
     var before = parts[..spoiled].flatten()

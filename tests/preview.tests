@@ -2,7 +2,7 @@
 
 import cavescan { Allowance, Area, DecodeError, Previewer, Settings, decode, encode }
 import ./helpers/cards { Preview, parts_of, preview }
-import ./helpers/pillar
+import ./helpers/samples { pillar }
 import ./helpers/scenes { with_strips }
 
 fn exact(columns: Int) -> Settings {
@@ -124,7 +124,7 @@ test "finish checks the rows that weren't taken, and a lone last row counts as o
 }
 
 test "finish keeps a row that still waits for its partner" {
-  parts = parts_of(pillar.striped, pillar.scanned)
+  parts = pillar.parts()
   var previewer = Previewer()
   previewer.push(parts[0])
   expect previewer.finish() fails :truncated
@@ -137,7 +137,7 @@ test "finish keeps a row that still waits for its partner" {
 }
 
 test "after finish has discarded a preview's row, the rest of the file can still be checked" {
-  parts = parts_of(pillar.striped, pillar.scanned)
+  parts = pillar.parts()
   var previewer = Previewer()
   previewer.push(parts[..2].flatten())
   expect previewer.finish() fails :truncated

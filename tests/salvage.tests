@@ -1,77 +1,26 @@
-// Salvages one small sweep from each kind of damage. Every case is also run a byte at a time.
+// Salvages a small sweep from each kind of damage. Every case is also run a byte at a time.
 
 import cavescan {
-  Allowance, Area, DecodeError, Decoder, Row, Salvaged, Salvager, Settings, Strips, decode, encode,
-  no_return,
+  Allowance, Area, DecodeError, Decoder, Salvaged, Salvager, Settings, decode, encode, no_return,
 }
 import codec
 import ./helpers/cards { Report, lost, parts_of, rows_of, salvage, salvaged }
-import ./helpers/pillar
+import ./helpers/samples { ledge, pillar }
 import ./helpers/scenes { with_strips }
 
-const a = Settings {
-  columns: 2,
-  tolerance: Allowance { fixed: 2 },
-  jump: Allowance { fixed: 50 },
-  excavations: [Area { first_row: 4, first_column: 0, rows: 3, columns: 1 }],
-  strips: Strips { rows: 3, sweep_number: 1 },
-}
-
-const no_strips = Settings { ..a, strips: none }
-
-const scanned: List<u32> = [
-  1000,
-  1003,
-  1001,
-  no_return,
-  1002,
-  1005,
-  400,
-  1006,
-  401,
-  1007,
-  402,
-  1008,
-  403,
-  1009,
-  404,
-  1010,
-]
-
-const restored: List<Row> = [
-  Row { distances: [998, 1003], cells: [:continuous, :continuous] },
-  Row { distances: [1003, no_return], cells: [:continuous, :missing] },
-  Row { distances: [1003, 1003], cells: [:continuous, :continuous] },
-  Row { distances: [398, 1008], cells: [:jump_above, :jump_left] },
-  Row { distances: [401, 1008], cells: [:continuous, :jump_left] },
-  Row { distances: [402, 1008], cells: [:continuous, :jump_left] },
-  Row { distances: [403, 1008], cells: [:continuous, :jump_left] },
-  Row { distances: [403, 1008], cells: [:continuous, :jump_left] },
-]
-
-// Sweep B has every return 1 greater.
-const b_scanned: List<u32> = scanned.map(d => if d == no_return { d } else { d + 1 })
-
-fn rows(first: Size, last: Size) -> List<Salvaged> {
-  List.filled_by(last + 1 - first, i => Salvaged.row(first + i, restored[first + i]))
-}
-
-fn with_row_zeroed(settings: Settings, row: Size) -> List<List<u8>> {
-  var parts = parts_of(settings, scanned)
-  parts[row].fill(0)
-  parts
-}
+// The distances of another sweep on the same card. Every return is 1 farther than the ledge's.
+const other_scanned: List<u32> = ledge.scanned.map(d => if d == no_return { d } else { d + 1 })
 
 test "an undamaged sweep is salvaged whole, whatever its strips" {
-  file = encode(each(a, with_strips(a, 1), with_strips(a, 100), no_strips), scanned)
+  file = each(ledge, ledge.with_strips(1), ledge.with_strips(100), ledge.without_strips()).file()
   sweep = decode(file)
-  expect sweep.distances == restored.flat_map(row => row.distances)
-  expect sweep.cells == restored.flat_map(row => row.cells)
-  expect salvaged(file) == Report { pieces: rows(0, 7), row_count: 8 }
+  expect sweep.distances == ledge.restored.flat_map(row => row.distances)
+  expect sweep.cells == ledge.restored.flat_map(row => row.cells)
+  expect salvaged(file) == Report { pieces: ledge.rows(0, 7), row_count: 8 }
 }
 
 test "without strips, the file is as version 1 has always been" {
-  file = encode(no_strips, scanned)
+  file = ledge.without_strips().file()
   expect file.size == 130
   expect codec.hex(file)
     == "43415645010b0202000000320004000301ad9a056d087f9c4d0e233e1c012dc395"
@@ -81,153 +30,169 @@ test "without strips, the file is as version 1 has always been" {
 }
 
 test "a sweep with no rows has none to lose" {
-  expect salvaged(encode(each(a, no_strips), [])) == Report { pieces: [], row_count: 0 }
+  expect salvaged(encode(each(ledge, ledge.without_strips()).settings, []))
+    == Report { pieces: [], row_count: 0 }
 }
 
 test "a spoiled row costs the rest of its strip" {
-  card = with_row_zeroed(a, 1).flatten()
-  expect salvaged(card) == Report { pieces: rows(0, 0) + lost(1, 2) + rows(3, 7), row_count: 8 }
+  card = ledge.parts_with_row_zeroed(1).flatten()
+  expect salvaged(card)
+    == Report { pieces: ledge.rows(0, 0) + lost(1, 2) + ledge.rows(3, 7), row_count: 8 }
 
   var decoder = Decoder()
   decoder.push(card)
-  expect decoder.next_row() == restored[0]
+  expect decoder.next_row() == ledge.restored[0]
   expect decoder.next_row() fails :damaged(_)
 }
 
 test "a file without strips is one strip" {
-  expect salvaged(with_row_zeroed(no_strips, 1).flatten())
-    == Report { pieces: rows(0, 0), row_count: none }
+  expect salvaged(ledge.without_strips().parts_with_row_zeroed(1).flatten())
+    == Report { pieces: ledge.rows(0, 0), row_count: none }
 }
 
 test "rows that were removed from two strips are one loss" {
-  parts = parts_of(a, scanned)
+  parts = ledge.parts()
   card = parts[..2].flatten() + parts[6..].flatten()
-  expect salvaged(card) == Report { pieces: rows(0, 1) + lost(2, 4) + rows(6, 7), row_count: 8 }
+  expect salvaged(card)
+    == Report { pieces: ledge.rows(0, 1) + lost(2, 4) + ledge.rows(6, 7), row_count: 8 }
   expect decode(card) fails :damaged(_)
 }
 
 test "a strip that's repeated is given once" {
-  parts = parts_of(a, scanned)
+  parts = ledge.parts()
   card = parts[..6].flatten() + parts[3..].flatten()
-  expect salvaged(card) == Report { pieces: rows(0, 7), row_count: 8 }
+  expect salvaged(card) == Report { pieces: ledge.rows(0, 7), row_count: 8 }
   expect decode(card) fails :damaged(_)
 }
 
 test "a strip whose writing was cut off and tried again loses nothing" {
-  parts = parts_of(a, scanned)
+  parts = ledge.parts()
   card = concat([parts[..4].flatten(), parts[4][..5], parts[3..].flatten()])
-  expect salvaged(card) == Report { pieces: rows(0, 7), row_count: 8 }
+  expect salvaged(card) == Report { pieces: ledge.rows(0, 7), row_count: 8 }
 }
 
 test "a strip that comes after a later one is skipped" {
-  parts = parts_of(a, scanned)
+  parts = ledge.parts()
   card = concat([parts[..3].flatten(), parts[6..8].flatten(), parts[3..6].flatten(), parts[8]])
-  expect salvaged(card) == Report { pieces: rows(0, 2) + lost(3, 3) + rows(6, 7), row_count: 8 }
+  expect salvaged(card)
+    == Report { pieces: ledge.rows(0, 2) + lost(3, 3) + ledge.rows(6, 7), row_count: 8 }
   expect decode(card) fails :damaged(_)
 }
 
 test "a loss at the end is reported only if the end can be read" {
-  parts = with_row_zeroed(a, 7)
-  expect salvaged(parts.flatten()) == Report { pieces: rows(0, 6) + lost(7, 1), row_count: 8 }
-  expect salvaged(parts[..8].flatten()) == Report { pieces: rows(0, 6), row_count: none }
+  parts = ledge.parts_with_row_zeroed(7)
+  expect salvaged(parts.flatten()) == Report { pieces: ledge.rows(0, 6) + lost(7, 1), row_count: 8 }
+  expect salvaged(parts[..8].flatten()) == Report { pieces: ledge.rows(0, 6), row_count: none }
 }
 
 test "a file without strips that lacks its last bytes gives every row, and no count" {
-  card = parts_of(pillar.no_strips, pillar.scanned)[..6].flatten()
+  card = pillar.without_strips().parts()[..6].flatten()
   expect salvaged(card) == Report { pieces: pillar.rows(0, 5), row_count: none }
 }
 
 test "a strip's mark with no row after it reports no loss" {
-  parts = parts_of(a, scanned)
+  parts = ledge.parts()
   card = parts[0] + parts[6][..parts[6].size - 1]
-  expect salvaged(card) == Report { pieces: rows(0, 0), row_count: none }
+  expect salvaged(card) == Report { pieces: ledge.rows(0, 0), row_count: none }
 }
 
 test "bytes after the end are ignored, even those of a longer sweep" {
-  settings = each(a, no_strips)
-  card = encode(settings, scanned[..6]) + encode(settings, scanned)
-  expect salvaged(card) == Report { pieces: rows(0, 2), row_count: 3 }
+  settings = each(ledge, ledge.without_strips()).settings
+  card = encode(settings, ledge.scanned[..6]) + encode(settings, ledge.scanned)
+  expect salvaged(card) == Report { pieces: ledge.rows(0, 2), row_count: 3 }
 }
 
 test "another sweep's strip is damage" {
-  parts = parts_of(a, scanned)
-  b = each(with_strips(a, 3, 2), Settings { ..a, excavations: [] }, a)
-  card =
-    concat([parts[..3].flatten(), parts_of(b, b_scanned)[3..6].flatten(), parts[6..].flatten()])
+  parts = ledge.parts()
+  other = each(
+    with_strips(ledge.settings, 3, 2),
+    Settings { ..ledge.settings, excavations: [] },
+    ledge.settings,
+  )
+  card = concat([
+    parts[..3].flatten(),
+    parts_of(other, other_scanned)[3..6].flatten(),
+    parts[6..].flatten(),
+  ])
   expect decode(card) fails :damaged(_)
-  if b != a {
-    expect salvaged(card) == Report { pieces: rows(0, 2) + lost(3, 3) + rows(6, 7), row_count: 8 }
+  if other != ledge.settings {
+    expect salvaged(card)
+      == Report { pieces: ledge.rows(0, 2) + lost(3, 3) + ledge.rows(6, 7), row_count: 8 }
   }
 }
 
 test "salvage fails if the settings are damaged or cut short" {
-  expect salvaged(with_row_zeroed(a, 0).flatten()) fails :not_a_sweep
+  expect salvaged(ledge.parts_with_row_zeroed(0).flatten()) fails :not_a_sweep
 
-  var file = encode(a, scanned)
+  var file = ledge.file()
   expect salvaged(file[..each(0, 10)]) fails :truncated
   file[each(5, 10)] ^= 0x40
   expect salvaged(file) fails DecodeError.damaged(5)
 }
 
 test "supplied settings stand in for a lost header, if they're the sweep's own" {
-  card = with_row_zeroed(a, 0).flatten()
-  expect salvaged(card, a) == Report { pieces: lost(0, 3) + rows(3, 7), row_count: 8 }
-  expect salvaged(card, Settings { ..a, tolerance: Allowance { fixed: 3 } })
+  card = ledge.parts_with_row_zeroed(0).flatten()
+  expect salvaged(card, ledge.settings)
+    == Report { pieces: lost(0, 3) + ledge.rows(3, 7), row_count: 8 }
+  expect salvaged(card, Settings { ..ledge.settings, tolerance: Allowance { fixed: 3 } })
     == Report { pieces: [], row_count: none }
 }
 
 test "damage to the header alone costs no row, if the settings are supplied" {
-  var file = encode(a, scanned)
+  var file = ledge.file()
   file[..10].fill(0)
-  expect salvaged(file, a) == Report { pieces: rows(0, 7), row_count: 8 }
+  expect salvaged(file, ledge.settings) == Report { pieces: ledge.rows(0, 7), row_count: 8 }
 }
 
 test "each sweep on a card is found by its settings" {
-  b = with_strips(a, 3, 2)
+  other = with_strips(ledge.settings, 3, 2)
   card = concat([
     List.filled(1000, u8(255)),
-    encode(b, b_scanned),
-    encode(a, scanned),
+    encode(other, other_scanned),
+    ledge.file(),
     List.filled(1000, u8(0)),
   ])
 
-  b_rows = rows_of(b, b_scanned)
-  expect salvaged(card, a) == Report { pieces: rows(0, 7), row_count: 8 }
-  expect salvaged(card, b)
-    == Report { pieces: List.filled_by(8, y => Salvaged.row(y, b_rows[y])), row_count: 8 }
+  other_rows = rows_of(other, other_scanned)
+  expect salvaged(card, ledge.settings) == Report { pieces: ledge.rows(0, 7), row_count: 8 }
+  expect salvaged(card, other)
+    == Report { pieces: List.filled_by(8, y => Salvaged.row(y, other_rows[y])), row_count: 8 }
 }
 
 test "settings that no sweep with strips could have are refused" {
-  expect Salvager(no_strips) fails :no_strips
+  expect Salvager(ledge.without_strips().settings) fails :no_strips
   stray = Area { first_row: 0, first_column: 1, rows: 1, columns: 2 }
-  expect Salvager(Settings { ..a, excavations: [stray] }) fails :stray_excavation(0)
+  expect Salvager(Settings { ..ledge.settings, excavations: [stray] }) fails :stray_excavation(0)
   expect "{cavescan.SalvageError.stray_excavation(2)}"
     == "excavation 2 reaches past the last column"
 }
 
 test "a header's last byte can be a mark's first" {
   // One header in 256 has a checksum that ends as a mark begins.
-  files = List.filled_by(2000, number => encode(with_strips(a, 3, u64(number)), scanned[..2]))
+  files = List.filled_by(
+    2000,
+    number => encode(with_strips(ledge.settings, 3, u64(number)), ledge.scanned[..2]),
+  )
   file = files.first_where(f => f[6 + f[5] + 3] == 21) else panic("none does")
   mark_start = 6 + file[5] + 4
   expect salvaged(file[..mark_start - 1] + file[mark_start..])
-    == Report { pieces: rows(0, 0), row_count: 1 }
+    == Report { pieces: ledge.rows(0, 0), row_count: 1 }
 }
 
 test "each row is salvaged as soon as it's written" {
   var salvager = Salvager()
   expect salvager.settings() is none
-  for y, part in parts_of(a, scanned)[..8] {
+  for y, part in ledge.parts()[..8] {
     salvager.push(part)
-    expect salvager.next() == rows(y, y)[0] and salvager.next() is none
+    expect salvager.next() == ledge.rows(y, y)[0] and salvager.next() is none
   }
 
-  expect salvager.settings() is some(found) and found == a
+  expect salvager.settings() is some(found) and found == ledge.settings
 }
 
 test "finish counts the rows, even if they weren't taken" {
   var salvager = Salvager()
-  salvager.push(with_row_zeroed(a, 1).flatten())
+  salvager.push(ledge.parts_with_row_zeroed(1).flatten())
   expect salvager.finish() == 8
 }
 
@@ -236,13 +201,13 @@ fn in_range(card: [u8], first_row: Size, count: Size) -> Report {
 }
 
 test "a range gives only its own rows and losses" {
-  card = with_row_zeroed(a, 1).flatten()
+  card = ledge.parts_with_row_zeroed(1).flatten()
   (first_row, count, pieces) = each<(Size, Size, List<Salvaged>)>(
-    (4, 2, rows(4, 5)),
-    (2, 2, lost(2, 1) + rows(3, 3)),
-    (7, 100, rows(7, 7)),
+    (4, 2, ledge.rows(4, 5)),
+    (2, 2, lost(2, 1) + ledge.rows(3, 3)),
+    (7, 100, ledge.rows(7, 7)),
     (1, 0, []),
-    (0, 2, rows(0, 0) + lost(1, 1)),
+    (0, 2, ledge.rows(0, 0) + lost(1, 1)),
     (8, 1, []),
     (Size.largest(), Size.largest(), []),
   )
@@ -251,11 +216,12 @@ test "a range gives only its own rows and losses" {
 }
 
 test "without the end, a range has a loss only if a later row is found" {
-  parts = with_row_zeroed(a, 1)
+  parts = ledge.parts_with_row_zeroed(1)
   expect in_range(parts[..4].flatten(), 1, 2) == Report { pieces: lost(1, 2), row_count: none }
   expect in_range(parts[..3].flatten(), 1, 2) == Report { pieces: [], row_count: none }
 }
 
 test "a range can be taken from a file without strips" {
-  expect in_range(encode(no_strips, scanned), 4, 2) == Report { pieces: rows(4, 5), row_count: 8 }
+  expect in_range(ledge.without_strips().file(), 4, 2)
+    == Report { pieces: ledge.rows(4, 5), row_count: 8 }
 }

@@ -2,16 +2,16 @@
 
 import cavescan { Allowance, Area, Salvager, Settings, encode }
 import ./helpers/cards { Report, salvaged }
-import ./helpers/pillar { rows, scanned, striped }
+import ./helpers/samples { pillar }
 import ./helpers/scenes { with_strips }
 
 const upper = Area { first_row: 0, first_column: 0, rows: 1, columns: 1 }
 const lower = Area { ..upper, first_row: 4 }
-const dug = Settings { ..striped, excavations: [upper, lower] }
+const dug = Settings { ..pillar.settings, excavations: [upper, lower] }
 
 test "the same excavations in another order find nothing" {
-  file = encode(dug, scanned)
-  expect salvaged(file, dug) == Report { pieces: rows(0, 5), row_count: 6 }
+  file = encode(dug, pillar.scanned)
+  expect salvaged(file, dug) == Report { pieces: pillar.rows(0, 5), row_count: 6 }
   expect salvaged(file, Settings { ..dug, excavations: [lower, upper] })
     == Report { pieces: [], row_count: none }
 }
@@ -33,12 +33,12 @@ test "settings that differ in any way find nothing, even if they'd restore the s
     with_strips(dug, 2, sweep_number: 2),
   )
 
-  expect salvaged(encode(dug, scanned), other) == Report { pieces: [], row_count: none }
+  expect salvaged(encode(dug, pillar.scanned), other) == Report { pieces: [], row_count: none }
 }
 
 test "supplied settings are known before any byte is pushed" {
-  var salvager = Salvager(striped)
-  expect salvager.settings() is some(settings) and settings == striped
+  var salvager = Salvager(pillar.settings)
+  expect salvager.settings() is some(settings) and settings == pillar.settings
   expect salvager.next() is none
   expect salvager.finish() is none
 }
