@@ -1,38 +1,40 @@
-import ./coder/frames { FrameReader }
+// Ordinary use of the encoder and the decoder. Damage, salvage and the preview are in tests/.
 
-const trench = Settings {
-  columns: 4,
-  tolerance: Allowance { fixed: 2, ppm: 1000 },
-  jump: Allowance { fixed: 50, ppm: 20_000 },
-  excavations: [Area { first_row: 1, first_column: 2, rows: 2, columns: 2 }],
-  excavation_tolerance: Allowance { fixed: 1 },
+import codec
+import ./tests/helpers/layout { frame_offsets }
+import ./tests/helpers/samples { ledge, trench, trench_in_strips }
+
+test "a sweep comes back as its rows, with strips or without" {
+  sweep = decode(each(trench, trench_in_strips).file())
+  expect sweep.distances == trench.restored.flat_map(row => row.distances)
+  expect sweep.cells == trench.restored.flat_map(row => row.cells)
 }
-
-const scanned: List<u32> = [9000, 0, 9060, 9100, 9010, 400, 404, 9110, 0, 398, 401, 9123]
 
 test "an empty sweep keeps its settings" {
-  expect decode(encode(trench, [])) == Sweep { settings: trench, distances: [], cells: [] }
+  expect decode(encode(trench.settings, []))
+    == Sweep { settings: trench.settings, distances: [], cells: [] }
 }
-
-const striped = Settings { ..trench, strips: Strips { rows: 2, sweep_number: 7 } }
 
 test "strips take version 2, and come back with the settings" {
-  expect encode(trench, scanned)[4] == 1 and encode(striped, scanned)[4] == 2
-  expect decode(encode(striped, scanned)).settings == striped
+  expect trench.file()[4] == 1 and trench_in_strips.file()[4] == 2
+  expect decode(trench_in_strips.file()).settings == trench_in_strips.settings
 }
 
-// No checksum covers the version, but a header of one has the wrong count of numbers for the other.
-test "a file that's changed to the other version is refused" {
-  var file = encode(each(trench, striped), scanned)
-  file[4] = 3 - file[4]
-  expect decode(file) fails :damaged(5)
+test "without strips, the file is as version 1 has always been" {
+  file = ledge.without_strips().file()
+  expect file.size == 130
+  expect codec.hex(file)
+    == "43415645010b0202000000320004000301ad9a056d087f9c4d0e233e1c012dc395"
+      + "da0800481c008ca22100b7239cf30800001000f007040035cc47f70845475916d1"
+      + "cdfc000005141308c2c20b068eb7d62c991477b00842c3a900852a2100a1dd8b01"
+      + "08243890007aa71c0004c9f4e608dc461106161f9300c5f07f1500791e14a4"
 }
 
 test "each row can be read as soon as it's written" {
-  settings = each(trench, striped)
+  settings = each(trench, trench_in_strips).settings
   var encoder = Encoder(settings), decoder = Decoder(), restored = List<u32>()
   expect decoder.settings() is none
-  for row in scanned.chunks(4) {
+  for row in trench.scanned.chunks(4) {
     decoder.push(encoder.add_row(row))
     restored.extend((decoder.next_row() else panic("the row isn't there")).distances)
     expect decoder.next_row() is none
@@ -41,22 +43,23 @@ test "each row can be read as soon as it's written" {
 
   decoder.push(encoder.finish())
   expect decoder.finish() succeeds
-  expect restored == decode(encode(trench, scanned)).distances
+  expect restored == decode(trench.file()).distances
 }
 
 test "a row of the wrong size is refused, and changes nothing" {
-  var encoder = Encoder(trench)
+  var encoder = Encoder(trench.settings)
   expect encoder.add_row([1, 2, 3, 4, 5]) fails :wrong_row_size(5)
-  expect encoder.add_row(scanned[..4]) + encoder.finish() == encode(trench, scanned[..4])
-  expect encode(trench, scanned[..7]) fails :wrong_row_size(3)
+  expect encoder.add_row(trench.scanned[..4]) + encoder.finish()
+    == encode(trench.settings, trench.scanned[..4])
+  expect encode(trench.settings, trench.scanned[..7]) fails :wrong_row_size(3)
 }
 
 test "an excavation that's off the grid is refused" {
-  expect encode(Settings { ..trench, columns: 3 }, []) fails :stray_excavation(0)
+  expect encode(Settings { ..trench.settings, columns: 3 }, []) fails :stray_excavation(0)
 }
 
 test "a file that's cut short anywhere is refused, and can be continued" {
-  file = encode(each(trench, striped), scanned)
+  file = each(trench, trench_in_strips).file()
   for size in 0..file.size {
     expect decode(file[..size]) fails :truncated
 
@@ -69,7 +72,7 @@ test "a file that's cut short anywhere is refused, and can be continued" {
 }
 
 test "once finish has discarded a row, the rest aren't passed off as the sweep" {
-  file = encode(trench, scanned)
+  file = trench.file()
 
   // This is a file that's cut inside its last row, or else a whole one.
   size = each(file.size - 10, file.size)
@@ -84,7 +87,7 @@ test "once finish has discarded a row, the rest aren't passed off as the sweep" 
 type Call = push(u8) | next_row | finish
 
 test "in any order of calls, rows come in turn until finish discards one" (calls: List<Call>) {
-  file = encode(trench, scanned)
+  file = trench.file()
   restored = decode(file).distances
   row_ends = copy frame_offsets(file)[2..]
   var decoder = Decoder(), pushed = 0, taken = 0, has_discarded = false
@@ -115,188 +118,18 @@ test "in any order of calls, rows come in turn until finish discards one" (calls
   }
 }
 
-// Returns where each frame starts.
-fn frame_offsets(file: [u8]) -> List<Int> {
-  var reader = FrameReader(), offsets = List<Int>()
-  reader.push(file)
-  while reader.next(file.size) is some(frame) { offsets.push(frame.offset) }
-  offsets
-}
-
-// Flips each bit, and expects the rows before its frame, and then a failure that names the frame.
-fn expect_each_flip_found(settings: Settings, distances: [u32], chunk_size: Size) {
-  file = encode(settings, distances)
-  expected = decode(file).distances
-  height = settings.strips?.rows
-  offsets = frame_offsets(file)
-  for bit in 0..8 * file.size {
-    at = bit / 8
-    var damaged = copy file, decoder = Decoder(), restored = List<u32>()
-    damaged[at] ^= u8(1) << (bit % 8)
-    for chunk in damaged.chunks(chunk_size) {
-      decoder.push(chunk)
-      while (decoder.next_row() catch _ { none }) is some(row) { restored.extend(row.distances) }
-    }
-
-    frame = offsets.count(offset => offset <= at) - 1
-    error: DecodeError = match at {
-      0..=3 => :not_a_sweep
-      4 => :unknown_version(damaged[4])
-      else => :damaged(offsets[frame])
-    }
-
-    // The frames before this one are the header, the rows, and a mark for each strip.
-    after_header = max(frame - 1, 0)
-    marks = if height is some(rows) { after_header.ceil_div(rows + 1) } else { 0 }
-    expect restored == expected[..(after_header - marks) * settings.columns]
-    expect decoder.finish() fails error
-    expect decoder.next_row() fails error
-  }
-}
-
-test "any flipped bit is reported where it is, after just the rows before it" {
-  set_time_limit(120s)
-  expect_each_flip_found(each(trench, striped), scanned, each(1, 1000))
-}
-
-test "a flipped bit is found in a size of two bytes" {
-  set_time_limit(120s)
-  excavations = List.filled(32, trench.excavations[0])
-  expect_each_flip_found(Settings { ..trench, excavations }, scanned[..4], 1000)
-}
-
-test "a complete file with a larger header size is damaged, and not cut short" {
-  var file = encode(trench, scanned)
-  file[5] ^= 0x80
-  expect decode(file) fails :damaged(5)
-}
-
-test "a row whose size is impossible is refused without waiting for it" {
-  var encoder = Encoder(trench), decoder = Decoder()
-  first = encoder.add_row(scanned[..4])
-  decoder.push(first + [120])
-  expect decoder.next_row() is not none and decoder.next_row() is none
-
-  decoder = Decoder()
-  decoder.push(first + [121])
-  expect decoder.next_row() is not none
-  expect decoder.next_row() fails DecodeError.damaged(first.size)
-}
-
-test "a changed byte is found anywhere in a long header or a long row" {
-  set_time_limit(120s)
-  excavations = List.filled(300, trench.excavations[0])
-  settings = Settings { ..trench, columns: 1000, excavations }
-  file = encode(settings, List.filled_by(1000, x => u32(x * x * x * 31 % 1_000_003)))
-  [header, row, end] = frame_offsets(file) else panic("one row takes three frames")
-  expect row - header > 1000 and end - row > 1000
-
-  // This skips each size's two bytes, since several wrong bits there can look like a cut.
-  for at in header + 2..end by 7 {
-    if row <= at < row + 2 { continue }
-    var damaged = copy file
-    damaged[at] ^= u8(1 + at % 255)
-    frame = if at < row { header } else { row }
-    expect decode(damaged) fails DecodeError.damaged(frame)
-  }
-}
-
 test "bytes after the end are refused" {
-  file = encode(each(trench, striped), scanned)
+  file = each(trench, trench_in_strips).file()
   expect decode(file + [0]) fails DecodeError.trailing_bytes(file.size)
 }
 
-test "a decoder doesn't carry on after a bad row with a good checksum" {
-  var writer = FrameWriter(1), encoder = RowEncoder(trench), decoder = Decoder()
-  writer.put(header_of(trench))
-  decoder.push(writer.take_ready())
-  writer.put([1, 2, 3])
-  writer.put(encoder.encode(scanned[..4]))
-  decoder.push(writer.take_ready())
-  for _ in 0..2 { expect decoder.next_row() fails :damaged(24) }
-}
-
-test "a mark that's wrong or left out is refused, though its checksum is good" {
-  var writer = FrameWriter(2), encoder = RowEncoder(striped)
-  writer.put(header_of(striped))
-  start = writer.take_ready()
-  tag = tag_of(striped) else panic("strips have a tag")
-  link = writer.checksum
-  writer.put(
-    each(
-      mark_of(tag + 1, :strip, 0, link),
-      mark_of(tag, :strip, 2, link),
-      mark_of(tag, :strip, 0, link + 1),
-      mark_of(tag, :end, 1, link),
-      encoder.encode(scanned[..4]),
-      [],
-    )
-  )
-  expect decode(start + writer.take_ready()) fails DecodeError.damaged(start.size)
-}
-
 test "max_cells limits the result" {
-  file = encode(trench, scanned)
+  file = trench.file()
   expect decode(file, max_cells: 12).distances.size == 12
   expect decode(file, max_cells: 11) fails :too_large(11)
-}
-
-// Damage to a file stops at a checksum, so only forged frames reach the code behind it.
-test "a forged row is refused, or has gaps just where it says" (junk: List<u8>, flips: List<u16>) {
-  var writer = FrameWriter(1), encoder = RowEncoder(trench)
-  writer.put(header_of(trench))
-  writer.put(encoder.encode(scanned[..4]))
-  var forged = junk + encoder.encode(scanned[4..8])
-  for flip in flips { forged[Int(flip) / 8 % forged.size] ^= u8(1) << (flip % 8) }
-  writer.put(forged)
-  writer.put([])
-
-  sweep = decode(writer.take_ready()) catch :damaged(_) { return }
-  expect sweep.distances.map(d => d == no_return) == sweep.cells.map(cell => cell == :missing)
-}
-
-test "a forged header, or a level that's off the ladder, is refused" {
-  var writer = FrameWriter(1)
-  writer.put([0])
-  expect decode(writer.take_ready()) fails :damaged(5)
-
-  var exact = RowEncoder(Settings { ..trench, tolerance: Allowance {} })
-  writer = FrameWriter(1)
-  writer.put(header_of(trench))
-  writer.put(exact.encode([1_000_000, 0, 0, 0]))
-  expect decode(writer.take_ready()) fails :damaged(24)
 }
 
 test "a failure says what's wrong" {
   expect "{EncodeError.stray_excavation(2)}" == "excavation 2 reaches past the last column"
   expect "{DecodeError.too_large(9)}" == "the sweep has more cells than max_cells, which is 9"
-}
-
-test "salvage loses the rest of a strip to a bad row with a good checksum" {
-  var writer = FrameWriter(2), encoder = RowEncoder(striped), salvager = Salvager()
-  tag = tag_of(striped) else panic("strips have a tag")
-  writer.put(header_of(striped))
-  for y, row in scanned.chunks(4).list() {
-    if y != 1 { writer.put(mark_of(tag, :strip, y, writer.checksum)) }
-    bytes = encoder.encode(row)
-    writer.put(if y == 0 { bytes + [0, 0] } else { bytes })
-  }
-
-  salvager.push(writer.take_ready())
-  expect salvager.next() == Salvaged.loss(Loss { first_row: 0, rows: 2 })
-  expect salvager.next() is some(:row(2, row))
-    and row.distances == decode(encode(trench, scanned)).distances[8..]
-}
-
-test "a forged mark with the last row number can't make salvage overflow" {
-  settings = Settings { ..trench, excavations: [], strips: Strips { rows: 1, sweep_number: 7 } }
-  var writer = FrameWriter(2), encoder = RowEncoder(settings), salvager = Salvager(settings)
-  last = Size.largest() - 1
-  writer.put(mark_of(tag_of(settings) else panic("strips have a tag"), :strip, last, 0))
-  for _ in 0..2 { writer.put(encoder.encode(scanned[..4])) }
-
-  salvager.push(writer.take_ready())
-  expect salvager.next() == Salvaged.loss(Loss { first_row: 0, rows: last })
-  expect salvager.next() is some(:row(number, _)) and number == last
-  expect salvager.finish() is none
 }

@@ -1,11 +1,16 @@
-// Salvages a small sweep from each kind of damage. Every case is also run a byte at a time.
+// Salvages a small sweep from each kind of damage. `salvaged` also runs a case a byte at a time.
 
 import cavescan {
-  Allowance, Area, DecodeError, Decoder, Salvaged, Salvager, Settings, decode, encode, no_return,
+  Allowance, Area, DecodeError, Decoder, Loss, Salvaged, Salvager, Settings, Strips, decode, encode,
+  no_return,
 }
-import codec
+import ../coder/frames { FrameWriter }
+import ../coder/header { header_of }
+import ../coder/marks { mark_of }
+import ../coder/rows { RowEncoder }
 import ./helpers/cards { Report, lost, parts_of, rows_of, salvage, salvaged }
-import ./helpers/samples { ledge, pillar }
+import ./helpers/layout { strip_tag }
+import ./helpers/samples { ledge, pillar, trench, trench_in_strips }
 import ./helpers/scenes { with_strips }
 
 // The distances of another sweep on the same card. Every return is 1 farther than the ledge's.
@@ -17,16 +22,6 @@ test "an undamaged sweep is salvaged whole, whatever its strips" {
   expect sweep.distances == ledge.restored.flat_map(row => row.distances)
   expect sweep.cells == ledge.restored.flat_map(row => row.cells)
   expect salvaged(file) == Report { pieces: ledge.rows(0, 7), row_count: 8 }
-}
-
-test "without strips, the file is as version 1 has always been" {
-  file = ledge.without_strips().file()
-  expect file.size == 130
-  expect codec.hex(file)
-    == "43415645010b0202000000320004000301ad9a056d087f9c4d0e233e1c012dc395"
-      + "da0800481c008ca22100b7239cf30800001000f007040035cc47f70845475916d1"
-      + "cdfc000005141308c2c20b068eb7d62c991477b00842c3a900852a2100a1dd8b01"
-      + "08243890007aa71c0004c9f4e608dc461106161f9300c5f07f1500791e14a4"
 }
 
 test "a sweep with no rows has none to lose" {
@@ -224,4 +219,40 @@ test "without the end, a range has a loss only if a later row is found" {
 test "a range can be taken from a file without strips" {
   expect in_range(ledge.without_strips().file(), 4, 2)
     == Report { pieces: ledge.rows(4, 5), row_count: 8 }
+}
+
+test "salvage loses the rest of a strip to a bad row with a good checksum" {
+  var writer = FrameWriter(2)
+  var encoder = RowEncoder(trench_in_strips.settings)
+  var salvager = Salvager()
+  tag = strip_tag(trench_in_strips.settings)
+  writer.put(header_of(trench_in_strips.settings))
+  for y, row in trench.scanned.chunks(4).list() {
+    if y != 1 { writer.put(mark_of(tag, :strip, y, writer.checksum)) }
+    bytes = encoder.encode(row)
+    writer.put(if y == 0 { bytes + [0, 0] } else { bytes })
+  }
+
+  salvager.push(writer.take_ready())
+  expect salvager.next() == Salvaged.loss(Loss { first_row: 0, rows: 2 })
+  expect salvager.next() is some(:row(2, row))
+    and row.distances == decode(trench.file()).distances[8..]
+}
+
+test "a forged mark with the last row number can't make salvage overflow" {
+  settings = Settings {
+    ..trench.settings,
+    excavations: [],
+    strips: Strips { rows: 1, sweep_number: 7 },
+  }
+
+  var writer = FrameWriter(2), encoder = RowEncoder(settings), salvager = Salvager(settings)
+  last = Size.largest() - 1
+  writer.put(mark_of(strip_tag(settings), :strip, last, 0))
+  for _ in 0..2 { writer.put(encoder.encode(trench.scanned[..4])) }
+
+  salvager.push(writer.take_ready())
+  expect salvager.next() == Salvaged.loss(Loss { first_row: 0, rows: last })
+  expect salvager.next() is some(:row(number, _)) and number == last
+  expect salvager.finish() is none
 }

@@ -4,7 +4,7 @@ import cavescan { Allowance, Area, Row, Salvaged, Settings, Strips, encode, no_r
 import ./cards { parts_of }
 import ./scenes { Scene }
 
-// `restored` is written out by hand, so that it doesn't depend on the code that's being tested.
+// `restored` is spelled out, so that it doesn't depend on the code that's being tested.
 pub data Sample { settings: Settings, scanned: List<u32>, restored: List<Row> }
 
 // One column of six rows, which is stored exactly, in strips of two.
@@ -41,6 +41,34 @@ pub const ledge = Sample {
     Row { distances: [403, 1008], cells: [:continuous, :jump_left] },
   ],
 }
+
+// Four columns of three rows, without strips. It has gaps, jumps and an excavation.
+pub const trench = Sample {
+  settings: Settings {
+    columns: 4,
+    tolerance: Allowance { fixed: 2, ppm: 1000 },
+    jump: Allowance { fixed: 50, ppm: 20_000 },
+    excavations: [Area { first_row: 1, first_column: 2, rows: 2, columns: 2 }],
+    excavation_tolerance: Allowance { fixed: 1 },
+  },
+  scanned: [9000, 0, 9060, 9100, 9010, 400, 404, 9110, 0, 398, 401, 9123],
+  restored: [
+    Row {
+      distances: [8995, no_return, 9058, 9100],
+      cells: [:continuous, :missing, :continuous, :continuous],
+    },
+    Row {
+      distances: [9016, 398, 404, 9110],
+      cells: [:continuous, :jump_left, :jump_above, :jump_left],
+    },
+    Row {
+      distances: [no_return, 398, 401, 9122],
+      cells: [:missing, :continuous, :continuous, :jump_left],
+    },
+  ],
+}
+
+pub const trench_in_strips = trench.with_strips(2, sweep_number: 7)
 
 pub fn Sample.with_strips(self, rows: Int, sweep_number: u64 = 1) -> Sample {
   Sample { ..self, settings: scenes.with_strips(@settings, rows, sweep_number) }
