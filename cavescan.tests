@@ -2,7 +2,7 @@
 
 import codec
 import ./tests/helpers/layout { frame_offsets }
-import ./tests/helpers/samples { ledge, trench, trench_in_strips }
+import ./tests/helpers/samples { ledge, pillar, trench, trench_in_strips }
 
 test "a sweep comes back as its rows, with strips or without" {
   sweep = decode(each(trench, trench_in_strips).file())
@@ -123,6 +123,17 @@ test "bytes after the end are refused" {
   expect decode(file + [0]) fails DecodeError.trailing_bytes(file.size)
 }
 
+test "a byte that's pushed after finish has succeeded is refused" {
+  var decoder = Decoder()
+  decoder.push(pillar.file())
+  for _ in 0..6 { expect decoder.next_row() is not none }
+  expect decoder.finish() succeeds
+
+  decoder.push([0])
+  expect decoder.finish() fails :trailing_bytes(201)
+  expect decoder.next_row() fails :trailing_bytes(201)
+}
+
 test "max_cells limits the result" {
   file = trench.file()
   expect decode(file, max_cells: 12).distances.size == 12
@@ -132,4 +143,10 @@ test "max_cells limits the result" {
 test "a failure says what's wrong" {
   expect "{EncodeError.stray_excavation(2)}" == "excavation 2 reaches past the last column"
   expect "{DecodeError.too_large(9)}" == "the sweep has more cells than max_cells, which is 9"
+  expect "{DecodeError.not_a_sweep}" == "this isn't a coded sweep"
+  expect "{DecodeError.damaged(110)}"
+    == "the sweep is damaged, in the frame that starts at byte 110"
+  expect "{DecodeError.truncated}" == "the sweep is cut short"
+  expect "{DecodeError.trailing_bytes(201)}" == "there's more data after the sweep, at byte 201"
+  expect "{DecodeError.rows_discarded}" == "finish has discarded rows that next_row hadn't taken"
 }

@@ -1,8 +1,8 @@
-// Rule 6, for a file with a wrong bit or byte. Ordinary reading refuses it, and says where.
+// Rule 6, for a file with wrong bits or bytes. Ordinary reading refuses it, and says where.
 
 import cavescan { DecodeError, Decoder, Encoder, Settings, decode, encode }
 import ./helpers/layout { frame_offsets }
-import ./helpers/samples { trench, trench_in_strips }
+import ./helpers/samples { pillar, trench, trench_in_strips }
 
 // Flips each bit, and expects the rows before its frame, and then a failure that names the frame.
 fn expect_each_flip_found(settings: Settings, distances: [u32], chunk_size: Size) {
@@ -86,5 +86,14 @@ test "a changed byte is found anywhere in a long header or a long row" {
     damaged[at] ^= u8(1 + at % 255)
     frame = if at < row { header } else { row }
     expect decode(damaged) fails DecodeError.damaged(frame)
+  }
+}
+
+test "damage that finish finds is final, and is reported ahead of discarded rows" {
+  var decoder = Decoder()
+  decoder.push(pillar.parts_with_row_zeroed(3).flatten())
+  for _ in 0..2 {
+    expect decoder.finish() fails :damaged(110)
+    expect decoder.next_row() fails :damaged(110)
   }
 }

@@ -59,7 +59,6 @@ test "a failure to read the settings is final, even if a good copy follows" {
   expect salvager.next() fails error
   expect salvager.settings() is none
   expect salvager.finish() fails error
-  expect "{DecodeError.not_a_sweep}" == "this isn't a coded sweep"
 }
 
 test "a file that stops among its letters is cut short, unless they're wrong" {

@@ -1,9 +1,10 @@
-// Checks the preview on small sweeps, and how it ends when their files are bad.
+// Checks the preview on small sweeps, and how it fails when a file is bad.
 
-import cavescan { Allowance, Area, DecodeError, Previewer, Settings, decode, encode }
+import cavescan { Allowance, Area, DecodeError, Decoder, Previewer, Settings, decode, encode }
+import random
 import ./helpers/cards { Preview, parts_of, preview }
 import ./helpers/samples { pillar }
-import ./helpers/scenes { with_strips }
+import ./helpers/scenes { scene, with_strips }
 
 fn exact(columns: Int) -> Settings {
   Settings { columns, tolerance: Allowance {}, jump: Allowance { fixed: 50 } }
@@ -128,7 +129,6 @@ test "finish keeps a row that still waits for its partner" {
   var previewer = Previewer()
   previewer.push(parts[0])
   expect previewer.finish() fails :truncated
-  expect "{DecodeError.truncated}" == "the sweep is cut short"
 
   previewer.push(parts[1..].flatten())
   for mean in [u32(1001), 1003, 1005] { expect previewer.next_row() == [mean] }
@@ -146,5 +146,52 @@ test "after finish has discarded a preview's row, the rest of the file can still
   expect previewer.next_row() fails :rows_discarded
   expect previewer.finish() succeeds
   expect previewer.next_row() fails :rows_discarded
-  expect "{DecodeError.rows_discarded}" == "finish has discarded rows that next_row hadn't taken"
+}
+
+test "damage that a preview's finish finds is final, and is reported ahead of discarded rows" {
+  var previewer = Previewer()
+  previewer.push(pillar.parts_with_row_zeroed(3).flatten())
+  for _ in 0..2 {
+    expect previewer.finish() fails :damaged(110)
+    expect previewer.next_row() fails :damaged(110)
+  }
+}
+
+test "a byte that's pushed after a preview has finished is refused" {
+  var previewer = Previewer()
+  previewer.push(pillar.file())
+  for _ in 0..3 { expect previewer.next_row() is not none }
+  expect previewer.finish() succeeds
+
+  previewer.push([0])
+  expect previewer.finish() fails :trailing_bytes(201)
+  expect previewer.next_row() fails :trailing_bytes(201)
+}
+
+// Returns how many rows ordinary reading gives, and how it ends.
+fn read_in_full(card: [u8]) -> (Int, DecodeError?) {
+  var decoder = Decoder(), rows = 0
+  decoder.push(card)
+  {
+    while decoder.next_row() is not none { rows += 1 }
+    decoder.finish()
+  } catch error {
+    return (rows, error)
+  }
+
+  (rows, none)
+}
+
+test "a bad file fails as in ordinary reading, after the rows that were ready" (seed: Int) {
+  made = scene(seed)
+  var rng = random.new(seed)
+  settings = if rng.chance(0.5) { made.settings } else { with_strips(made.settings, 3) }
+  var card = encode(settings, made.distances)
+  whole = preview(card, card.size).rows
+  at = rng.below(card.size)
+  if rng.chance(0.5) { card.truncate(at) } else { card[at] ^= u8(1) << rng.below(8) }
+
+  (rows, error) = read_in_full(card)
+  expect error is not none
+  expect preview(card, each(1, 7, 100_000)) == Preview { rows: whole[..rows / 2], error }
 }

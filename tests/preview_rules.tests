@@ -1,8 +1,7 @@
-// Checks the preview of many sweeps against its rules in NOTES.md, with arithmetic of its own.
+// Checks the preview of many sweeps against its rules, with arithmetic of its own.
 
-import cavescan { Allowance, DecodeError, Decoder, Settings, decode, encode }
-import random
-import ./helpers/cards { Preview, preview }
+import cavescan { Allowance, Settings, decode, encode }
+import ./helpers/cards { preview }
 import ./helpers/scenes { scene, with_strips }
 
 // A cell that has a return.
@@ -106,32 +105,4 @@ test "the preview's rules hold for every block of a few distances that are near 
 
   tolerance = Allowance { fixed: each(0, 1, 2) }
   expect_blocks(Settings { columns: 2, tolerance, jump: Allowance { fixed: 8 } }, scanned, 1000)
-}
-
-// Returns how many rows ordinary reading gives, and how it ends.
-fn read_in_full(card: [u8]) -> (Int, DecodeError?) {
-  var decoder = Decoder(), rows = 0
-  decoder.push(card)
-  {
-    while decoder.next_row() is not none { rows += 1 }
-    decoder.finish()
-  } catch error {
-    return (rows, error)
-  }
-
-  (rows, none)
-}
-
-test "a bad file fails as in ordinary reading, after the rows that were ready" (seed: Int) {
-  made = scene(seed)
-  var rng = random.new(seed)
-  settings = if rng.chance(0.5) { made.settings } else { with_strips(made.settings, 3) }
-  var card = encode(settings, made.distances)
-  whole = preview(card, card.size).rows
-  at = rng.below(card.size)
-  if rng.chance(0.5) { card.truncate(at) } else { card[at] ^= u8(1) << rng.below(8) }
-
-  (rows, error) = read_in_full(card)
-  expect error is not none
-  expect preview(card, each(1, 7, 100_000)) == Preview { rows: whole[..rows / 2], error }
 }
