@@ -1,78 +1,11 @@
-// Rules 8 and 9, for made-up sweeps under random damage. Each byte on the card remembers its place
-// in the file, so the test knows which rows have to come back without knowing how they're found.
+// Rules 6, 8 and 9, for made-up sweeps under random damage.
 
-import cavescan { DecodeError, Salvager, Settings, decode, encode }
+import cavescan { Salvager, Settings, decode, encode }
 import random
-import ./helpers/cards { Report, parts_of, report_of, salvage }
+import ./helpers/cards { answer, report_of, salvage }
+import ./helpers/random_damage { Byte, Card, damaged, version_place, written }
 import ./helpers/samples { pillar }
 import ./helpers/scenes { Scene, scene, with_strips }
-
-const version_place = 4
-
-// `place` is none for a byte that's foreign to the file.
-data Byte { value: u8, place: Int? = none }
-
-// `starts` has the place of each row's bytes, then that of the last bytes, and then the file's
-// size.
-type Card { bytes: List<Byte>, starts: List<Int>, header_size: Int }
-
-fn written(made: Scene) -> Card {
-  parts = parts_of(made.settings, made.distances)
-  file = parts.flatten()
-  empty = encode(made.settings, [])
-  Card {
-    bytes: List.filled_by(file.size, i => Byte { value: file[i], place: i }),
-    starts: List.filled_by(parts.size + 1, y => parts[..y].sum(part => part.size)),
-    header_size: empty.size - parts[parts.size - 1].size,
-  }
-}
-
-// Removes some bytes, puts others in, or both. Half the time it's just where a row begins, and the
-// bytes may be the older sweep's from the same place.
-fn Card.damage(edit self, edit rng: random.Rng, older: [u8]) {
-  place = @starts[rng.below(@starts.size)]
-  row_start = @bytes.find_where(byte => byte.place == place) else 0
-  at = if rng.chance(0.5) { row_start } else { rng.below(@bytes.size + 1) }
-  size = 1 + rng.below(1 << rng.below(10))
-  inserted: List<u8> = match rng.below(5) {
-    0 => []
-    1 => List.filled(size, u8(255 * rng.below(2)))
-    2 => List.filled_by(size, _ => u8(rng.below(256)))
-    3 => older[min(at, older.size)..].first_items(size)
-    else => older[rng.below(older.size)..].first_items(size)
-  }
-
-  end = if rng.chance(0.7) { min(at + size, @bytes.size) } else { at }
-  @bytes = @bytes[..at] + inserted.map(value => Byte { value }) + @bytes[end..]
-}
-
-// Whether the file's bytes `start..end` are all on the card, side by side.
-fn Card.has_intact(self, start: Int, end: Int) -> Bool {
-  at = @bytes.find_where(byte => byte.place == start) else return false
-  (@bytes.slice(at, at + end - start) else return false).map(byte => byte.place)
-    == List.filled_by(end - start, i => some(start + i))
-}
-
-// Whether the version and the settings are intact, and where they were written.
-fn Card.has_settings(self) -> Bool {
-  @bytes.get(version_place)?.place == version_place and @has_intact(version_place, @header_size)
-}
-
-fn Card.values(self) -> List<u8> { @bytes.map(byte => byte.value) }
-
-// The card held a sweep like this one before, with another number or else another tolerance.
-fn damaged(made: Scene, edit rng: random.Rng) -> Card {
-  var card = written(made), older = made.settings
-  if edit older.strips is some(strips) and rng.chance(0.5) {
-    strips.sweep_number ^= u64(1) << rng.below(64)
-  } else {
-    older.tolerance.fixed ^= 1
-  }
-
-  older_file = encode(older, made.distances.reversed())
-  for _ in 0..rng.below(6) { card.damage(edit rng, older_file) }
-  card
-}
 
 fn expect_salvage(made: Scene, card: Card, supplied: Settings?, edit rng: random.Rng) {
   rows = made.distances.size / made.settings.columns
@@ -120,30 +53,6 @@ test "without strips, the rows before the damage come back" (seed: Int) {
   var rng = random.new(seed)
   card = damaged(made, edit rng)
   if card.has_settings() { expect_salvage(made, card, none, edit rng) }
-}
-
-type Answer = report(Report) | failure(DecodeError)
-
-fn answer(take salvager: Salvager, card: [u8], chunk_size: Size) -> Answer {
-  Answer.report(salvage(salvager, card, chunk_size)) catch error { Answer.failure(error) }
-}
-
-test "the first four bytes only decide how salvage fails" (seed: Int, letters: [u8; 4]) {
-  set_time_limit(120s)
-  var made = scene(seed), rng = random.new(seed)
-  if rng.chance(0.5) { made.settings = with_strips(made.settings, 1 + rng.below(4)) }
-  bytes = damaged(made, edit rng).values()
-  rest = bytes[min(version_place, bytes.size)..]
-  (first, count) = (rng.below(3), rng.below(12))
-
-  var expected = answer(Salvager(none, first, count), concat(["CAVE", rest]), 1 << 20)
-  card = concat([letters, rest])
-  if not card.starts_with("CAVE") {
-    expect decode(card) fails :not_a_sweep
-    if expected is :failure(_) { expected = :failure(:not_a_sweep) }
-  }
-
-  expect answer(Salvager(none, first, count), card, 1 + rng.below(8)) == expected
 }
 
 test "any one changed byte costs only the rows that need it" {

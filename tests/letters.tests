@@ -1,8 +1,11 @@
-// Salvage can do without the letters `CAVE`, but not without the version and the settings.
+// Rule 12. Salvage can do without the letters `CAVE`, but not without the version and the settings.
 
 import cavescan { DecodeError, Salvager, decode }
-import ./helpers/cards { Preview, Report, lost, preview, salvage, salvaged }
+import random
+import ./helpers/cards { Preview, Report, answer, lost, preview, salvage, salvaged }
+import ./helpers/random_damage { damaged, version_place }
 import ./helpers/samples { pillar }
+import ./helpers/scenes { scene, with_strips }
 
 test "wrong letters cost salvage no row, and the other readers refuse them" {
   var file = each(pillar, pillar.without_strips()).file()
@@ -68,4 +71,22 @@ test "a file that stops among its letters is cut short, unless they're wrong" {
   salvager.push(letters)
   expect salvager.next() is none
   expect salvager.finish() fails error
+}
+
+test "the first four bytes only decide how salvage fails" (seed: Int, letters: [u8; 4]) {
+  set_time_limit(120s)
+  var made = scene(seed), rng = random.new(seed)
+  if rng.chance(0.5) { made.settings = with_strips(made.settings, 1 + rng.below(4)) }
+  bytes = damaged(made, edit rng).values()
+  rest = bytes[min(version_place, bytes.size)..]
+  (first, count) = (rng.below(3), rng.below(12))
+
+  var expected = answer(Salvager(none, first, count), concat(["CAVE", rest]), 1 << 20)
+  card = concat([letters, rest])
+  if not card.starts_with("CAVE") {
+    expect decode(card) fails :not_a_sweep
+    if expected is :failure(_) { expected = :failure(:not_a_sweep) }
+  }
+
+  expect answer(Salvager(none, first, count), card, 1 + rng.below(8)) == expected
 }

@@ -47,6 +47,13 @@ pub fn salvage(take salvager: Salvager, card: [u8], chunk_size: Size) -> Report 
   Report { pieces, row_count: salvager.finish() }
 }
 
+pub type Answer = report(Report) | failure(DecodeError)
+
+// Like `salvage`, but a failure is returned too, so that two runs can be compared.
+pub fn answer(take salvager: Salvager, card: [u8], chunk_size: Size) -> Answer {
+  Answer.report(salvage(salvager, card, chunk_size)) catch error { Answer.failure(error) }
+}
+
 pub fn lost(first_row: Size, rows: Size) -> List<Salvaged> { [:loss(Loss { first_row, rows })] }
 
 // The report for some rows, when just those numbered `given` are found.
