@@ -20,11 +20,8 @@ Comments cite these by number.
 These are the ones that neither SPEC.md nor README.md gives.
 
 ### Coding
-- A tolerance is a fixed amount plus parts per million of the true distance.
-- The caller says what a jump is, in the same form. It's measured at the farther of two cells that share an edge.
 - The first and last columns aren't neighbors, even in a full turn, and an edge beside a missing return is never a jump.
-- An excavation is marked by rectangles of cells, which are known before the first row. If it's given no tolerance, it's stored exactly.
-- Excavations may come in any order, overlap, be empty, or run past the last row. One that runs past the last column is refused, so a trench across the start of a full turn takes two.
+- Excavations are known before the first row. They may come in any order, overlap, be empty, or run past the last row. One that runs past the last column is refused, so a trench across the start of a full turn takes two.
 - A sweep's time goes with its cells plus its areas.
 - A row of the wrong size is refused, and the encoder can carry on.
 - A sweep may have no rows.
@@ -40,6 +37,7 @@ These are the ones that neither SPEC.md nor README.md gives.
 
 ### Salvage
 - How the bytes are cut into chunks makes no difference.
+- `settings` returns supplied settings at once, and otherwise none until `next` has read them. A failure to read them is final.
 - An end that counts fewer rows than have been found counts as damage.
 - If the first four bytes are wrong, it fails as not a coded sweep even if the version or the settings are only cut short.
 - Supplied settings are refused if they have an excavation past the last column.
@@ -52,4 +50,5 @@ These are the ones that neither SPEC.md nor README.md gives.
 - The file marks no jumps across a corner. If no edge in the block joins two returns, the one in the opposite corner is in the patch too, unless their true distances could be a jump apart.
 - If the mean could be in the middle half of a jump that's marked within the block, as where a ledge tapers into the wall, the cell shows the nearest return alone.
 - A row is ready as soon as both its rows have come. A last row with no partner is ready once the file's end has been read, even if stray bytes follow it.
+- `settings` returns those of the full sweep.
 - `finish` treats preview rows that weren't taken as `Decoder.finish` treats rows. A row that still waits for its partner isn't discarded.
