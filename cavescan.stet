@@ -260,6 +260,7 @@ fn Decoder.read_row(edit self) -> Row? fails DecodeError {
     if (old self).has_read(progress) { succeeds and @has_answered(progress, result) }
   }
 
+  claim fails == (@file.failure is not none) and @has_discarded_rows == old @has_discarded_rows
   claim @file.frames.unread().size <= (old self).file.frames.unread().size
   claim if succeeds and result is not none {
     @file.frames.unread().size < (old self).file.frames.unread().size
@@ -297,6 +298,11 @@ fn Decoder.read_frame(edit self) -> Reading fails DecodeError {
         :strip_mark | :end => @has_read(progress)
       }
     }
+  }
+
+  claim @file.frames.unread().size <= (old self).file.frames.unread().size
+  claim if succeeds and result is not :too_few_bytes {
+    @file.frames.unread().size < (old self).file.frames.unread().size
   }
 
   edit decoder = @rows else return :too_few_bytes
