@@ -61,7 +61,7 @@ If a card is damaged or the power fails, a `Decoder` returns the rows before tha
 
 ## Salvaging a damaged sweep
 
-One bad sector loses every later row, unless the sweep was written in strips. Then it loses only the rest of each strip that it touches. A `Decoder` still refuses such a file, but a `Salvager` reads what's left:
+One bad sector loses every later row, unless the sweep was written in strips. Then it loses only the rest of each strip that it touches. A `Decoder` reads a good file with strips as usual, and refuses a damaged one. A `Salvager` reads what's left of it:
 
 ```stet
 import dig/cavescan { Allowance, Encoder, Salvager, Settings, Strips }
