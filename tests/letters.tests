@@ -2,7 +2,7 @@
 
 import cavescan { DecodeError, Salvager, decode }
 import random
-import ./helpers/cards { Preview, Report, answer, lost, preview, salvage, salvaged }
+import ./helpers/cards { Preview, Report, all_at_once, answer, lost, preview, salvage, salvaged }
 import ./helpers/random_damage { damaged, version_place }
 import ./helpers/samples { pillar }
 import ./helpers/scenes { scene, with_strips }
@@ -14,7 +14,7 @@ test "wrong letters cost salvage no row, and the other readers refuse them" {
 
   expect salvaged(file) == Report { pieces: pillar.rows(0, 5), row_count: 6 }
   expect decode(file) fails :not_a_sweep
-  for chunk_size in [1, file.size] {
+  for chunk_size in [1, all_at_once] {
     expect preview(file, chunk_size) == Preview { rows: [], error: DecodeError.not_a_sweep }
   }
 }
@@ -26,7 +26,7 @@ test "wrong letters add nothing to what a spoiled row costs" {
   if sample.settings.strips is not none {
     expect salvaged(card)
       == Report { pieces: pillar.rows(0, 1) + lost(2, 2) + pillar.rows(4, 5), row_count: 6 }
-    expect salvage(Salvager(first_row: 3, rows: 2), card, each(1, card.size))
+    expect salvage(Salvager(first_row: 3, rows: 2), card, each(1, all_at_once))
       == Report { pieces: lost(3, 1) + pillar.rows(4, 4), row_count: 6 }
   } else {
     expect salvaged(card) == Report { pieces: pillar.rows(0, 1), row_count: none }

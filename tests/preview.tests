@@ -2,7 +2,7 @@
 
 import cavescan { Allowance, Area, DecodeError, Decoder, Previewer, Settings, decode, encode }
 import random
-import ./helpers/cards { Preview, parts_of, preview }
+import ./helpers/cards { Preview, all_at_once, parts_of, preview }
 import ./helpers/samples { pillar }
 import ./helpers/scenes { scene, with_strips }
 
@@ -12,7 +12,7 @@ fn exact(columns: Int) -> Settings {
 
 // Expects the same when the bytes come all at once, and one at a time.
 fn expect_preview(file: [u8], rows: List<List<u32>>, error: DecodeError? = none) {
-  for chunk_size in [file.size, 1] { expect preview(file, chunk_size) == Preview { rows, error } }
+  for chunk_size in [all_at_once, 1] { expect preview(file, chunk_size) == Preview { rows, error } }
 }
 
 const three_by_three: List<u32> = [1000, 1001, 1010, 1002, 1002, 1013, 1020, 1023, 1030]
@@ -50,6 +50,8 @@ test "a sweep may have one cell, or no rows" {
   expect_preview(encode(exact(1), [7]), [[7]])
   expect_preview(encode(exact(1), []), [])
 }
+
+test "an empty file is cut short" { expect_preview([], [], :truncated) }
 
 test "a last row with no partner waits for the file's end" {
   expect_preview(parts_of(exact(3), three_by_three)[..3].flatten(), [[1001, 1012]], :truncated)
@@ -187,7 +189,7 @@ test "a bad file fails as in ordinary reading, after the rows that were ready" (
   var rng = random.new(seed)
   settings = if rng.chance(0.5) { made.settings } else { with_strips(made.settings, 3) }
   var card = encode(settings, made.distances)
-  whole = preview(card, card.size).rows
+  whole = preview(card, all_at_once).rows
   at = rng.below(card.size)
   if rng.chance(0.5) { card.truncate(at) } else { card[at] ^= u8(1) << rng.below(8) }
 

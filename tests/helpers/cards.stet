@@ -24,6 +24,9 @@ pub fn rows_of(settings: Settings, distances: [u32]) -> List<Row> {
 
 pub const sector_size = 512
 
+// A chunk size that takes the whole card. The card's own size won't do, since it may be 0.
+pub const all_at_once = Size.largest()
+
 // Pushes the bytes a chunk at a time, and passes on each row or loss as soon as it's ready.
 fn feed(edit salvager: Salvager, bytes: [u8], chunk_size: Size, use_piece: fn(Salvaged)) {
   for chunk in bytes.chunks(chunk_size) {
